@@ -1,0 +1,111 @@
+// Finds every place where two trees of values differ by more than their tolerance.
+
+import ./matching { is_match, matches }
+import ./values { Part, Step, Tolerance, Value }
+
+// One field or item that has strayed. `steps` leads to it from the record that was compared.
+pub data Drift { steps: List<Step>, baseline: Value, reported: Value, tolerance: Tolerance }
+
+const missing_part = Part { value: :missing, tolerance: :exact }
+
+// The part that a path leads to, whose value is `missing` if it leads nowhere.
+pub spec fn part_at(part: Part, steps: [Step]) -> Part {
+  if steps.is_empty() { return part }
+  if part.value is :group(_, parts) and parts.get(steps[0]) is some(inner) {
+    return part_at(inner, steps[1..])
+  }
+
+  missing_part
+}
+
+// Two groups of one shape never drift as a whole. Only their parts do.
+pub spec fn has_drifted(baseline: Part, reported: Part) -> Bool {
+  if baseline.value is :group(a, _) and reported.value is :group(b, _) and a == b { return false }
+  not is_match(baseline.value, reported.value, declared_tolerance(baseline, reported))
+}
+
+spec fn declared_tolerance(baseline: Part, reported: Part) -> Tolerance {
+  if baseline.value is :missing { reported.tolerance } else { baseline.tolerance }
+}
+
+// The place that the drift names has drifted, and the drift says what's there.
+pub spec fn is_real(drift: Drift, baseline: Part, reported: Part) -> Bool {
+  expected = part_at(baseline, drift.steps)
+  found = part_at(reported, drift.steps)
+  has_drifted(expected, found)
+    and identical(drift.baseline, expected.value)
+    and identical(drift.reported, found.value)
+    and drift.tolerance == declared_tolerance(expected, found)
+}
+
+// The report has this place, or one that holds it and has drifted as a whole.
+pub spec fn covers(report: [Drift], steps: [Step]) -> Bool {
+  any drift in report { drift.steps.is_prefix_of(steps) }
+}
+
+// The report covers every place that has drifted.
+pub spec fn is_complete(report: [Drift], baseline: Part, reported: Part) -> Bool {
+  every steps: List<Step> {
+    if has_drifted(part_at(baseline, steps), part_at(reported, steps)) { covers(report, steps) }
+  }
+}
+
+// The same, for the places that are in or below one part of a group.
+spec fn is_complete_under(step: Step, report: [Drift], baseline: Part, reported: Part) -> Bool {
+  every steps: List<Step> {
+    if steps.first() == step and has_drifted(part_at(baseline, steps), part_at(reported, steps)) {
+      covers(report, steps)
+    }
+  }
+}
+
+// Lists the drifts in the order of the baseline's parts, and then of those that it lacks.
+pub fn drifts_between(baseline: Part, reported: Part) -> List<Drift> {
+  claim every drift in result { is_real(drift, baseline, reported) }
+  claim is_complete(result, baseline, reported)
+  claim terminates
+
+  if baseline.value is :group(a, expected) and reported.value is :group(b, found) and a == b {
+    var report = List<Drift>()
+    for step, part in expected {
+      invariant every drift in report { is_real(drift, baseline, reported) }
+      invariant every done, _ in expected {
+        _rest.has(done) or is_complete_under(done, report, baseline, reported)
+      }
+
+      add_under(step, drifts_between(part, found.get(step) else missing_part), edit report)
+    }
+
+    for step, part in found {
+      invariant every drift in report { is_real(drift, baseline, reported) }
+      invariant every done, _ in expected { is_complete_under(done, report, baseline, reported) }
+      invariant every done, _ in found {
+        _rest.has(done) or is_complete_under(done, report, baseline, reported)
+      }
+
+      if not expected.has(step) { add_under(step, drift_of(missing_part, part), edit report) }
+    }
+
+    return report
+  }
+
+  drift_of(baseline, reported)
+}
+
+// Compares two parts as wholes, so the report has one drift or none.
+fn drift_of(baseline: Part, reported: Part) -> List<Drift> {
+  tolerance = if baseline.value is :missing { reported.tolerance } else { baseline.tolerance }
+  if matches(baseline.value, reported.value, tolerance) { return [] }
+  [Drift { steps: [], baseline: baseline.value, reported: reported.value, tolerance }]
+}
+
+// Adds the drifts of the part that `step` leads to.
+fn add_under(step: Step, inner: [Drift], edit report: List<Drift>) {
+  claim every steps: List<Step> {
+    if covers(old report, steps) or (steps.first() == step and covers(inner, steps[1..])) {
+      covers(report, steps)
+    }
+  }
+
+  for drift in inner { report.push(Drift { ..drift, steps: [step] + drift.steps }) }
+}
