@@ -5,13 +5,80 @@ pub module
 
 must be proved
 
+import type_parts { Optional }
+import ./core/drifts
 import ./core/values
 
+pub type Tolerance = values.Tolerance
+pub type Drift = drifts.Drift
+pub type Step = values.Step
+pub type Value = values.Value
+pub type Shape = values.Shape
 pub type Part = values.Part
 
-pub type Step = values.Step
+// Returns each field of `reported` that has strayed from `baseline` by more than its tolerance, in
+// the order that the fields are declared.
+pub fn compare<R: record of Settings>(baseline: R, reported: R) -> List<Drift> {
+  drifts.drifts_between(snapshot(baseline), snapshot(reported))
+}
 
-pub type Shape = values.Shape
+// A type that can be compared. Its line declares its fields' tolerances, as in
+// `Radio is Settings { power as :within(2) }`, and a field that it doesn't name has to be exact.
+pub trait Settings reads {
+  note Tolerance
 
-pub type Tolerance = values.Tolerance
-pub type Value = values.Value
+  // `tolerance` is that of the field that holds the value, which a list passes on to its items.
+  internal to_value(self, tolerance: Tolerance) -> Value uses nothing
+}
+
+fn to_part(value: any Settings, tolerance: Tolerance) -> Part {
+  Part { value: value.to_value(tolerance), tolerance }
+}
+
+fn snapshot<R: record of Settings>(settings: R) -> Part {
+  var parts = Map<Step, Part>()
+  for part in R {
+    parts[:field(part.name)] = to_part(settings[part], part.note else :exact)
+  }
+
+  Part { value: :group(:record, parts), tolerance: :exact }
+}
+
+every record of Settings is Settings {
+  fn to_value(self, _tolerance: Tolerance) -> Value { snapshot(self).value }
+}
+
+Optional<T: Settings> is Settings {
+  fn to_value(self, tolerance: Tolerance) -> Value {
+    claim (result is :absent) == (self is none)
+
+    held = self else return :absent
+    match held.to_value(tolerance) {
+      :absent => :holds_absent(1)
+      :holds_absent(depth) => :holds_absent(depth + 1)
+      value => value
+    }
+  }
+}
+
+List<T: Settings> is Settings {
+  fn to_value(self, tolerance: Tolerance) -> Value { list_value(self, tolerance) }
+}
+
+fn list_value(items: [any Settings], tolerance: Tolerance) -> Value {
+  var parts = Map<Step, Part>()
+  for index, item in items { parts[:index(index)] = to_part(item, tolerance) }
+  :group(:list, parts)
+}
+
+Int is Settings {
+  fn to_value(self, _tolerance: Tolerance) -> Value { :integer(self) }
+}
+
+Text is Settings {
+  fn to_value(self, _tolerance: Tolerance) -> Value { :text(self) }
+}
+
+Bool is Settings {
+  fn to_value(self, _tolerance: Tolerance) -> Value { :flag(self) }
+}

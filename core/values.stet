@@ -6,7 +6,8 @@ pub type Tolerance = exact | within(u64) | spellings(List<Text>)
 
 pub type Value =
   | missing  // There's nothing at this place, as past the end of a list.
-  | absent   // An optional that's none. One that's present is just the value that it holds.
+  | absent  // An optional that's none. One that's present is just the value that it holds.
+  | holds_absent(Size)  // A present optional with none inside it, below this many `some`s.
   | integer(i128)
   | text(Text)
   | flag(Bool)
