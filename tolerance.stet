@@ -19,6 +19,13 @@ pub type Part = values.Part
 // Returns each field of `reported` that has strayed from `baseline` by more than its tolerance, in
 // the order that the fields are declared.
 pub fn compare<R: record of Settings>(baseline: R, reported: R) -> List<Drift> {
+  claim every drift in result {
+    drifts.is_real(drift, snapshot(baseline), snapshot(reported))
+  }
+
+  claim drifts.is_complete(result, snapshot(baseline), snapshot(reported))
+  claim if identical(baseline, reported) { result.is_empty() }
+
   drifts.drifts_between(snapshot(baseline), snapshot(reported))
 }
 

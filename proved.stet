@@ -1,0 +1,97 @@
+// The rules of SPEC.md, as an engineer would put them. They're about every pair of value trees, and
+// don't use `is_match`, so a slip there can't hide here. The package's users can't import this
+// file.
+
+import ./core/drifts { Drift, drifts_between, part_at }
+import ./core/values { Part, Step }
+import ./tolerance { Settings, compare }
+
+spec fn names(report: [Drift], steps: [Step]) -> Bool {
+  any drift in report { drift.steps == steps }
+}
+
+// The report names this place, or one that holds it.
+spec fn flags(report: [Drift], steps: [Step]) -> Bool {
+  any drift in report { drift.steps.is_prefix_of(steps) }
+}
+
+pub proof fn a_margin_decides(baseline: Part, reported: Part, steps: List<Step>) {
+  spec expected = part_at(baseline, steps)
+  spec found = part_at(reported, steps)
+  spec report = drifts_between(baseline, reported)
+
+  claim if expected.value is :integer(a)
+      and found.value is :integer(b)
+      and expected.tolerance is :within(margin) {
+    if a - b <= margin and b - a <= margin {
+      not names(report, steps)
+    } else {
+      flags(report, steps)
+    }
+  }
+}
+
+pub proof fn spellings_decide(baseline: Part, reported: Part, steps: List<Step>) {
+  spec expected = part_at(baseline, steps)
+  spec found = part_at(reported, steps)
+  spec report = drifts_between(baseline, reported)
+
+  claim if expected.value is :text(a)
+      and found.value is :text(b)
+      and expected.tolerance is :spellings(accepted) {
+    if accepted.has(a) and accepted.has(b) {
+      not names(report, steps)
+    } else {
+      a == b or flags(report, steps)
+    }
+  }
+}
+
+pub proof fn exact_allows_no_change(baseline: Part, reported: Part, steps: List<Step>) {
+  spec expected = part_at(baseline, steps)
+  spec found = part_at(reported, steps)
+
+  claim if expected.tolerance is :exact
+      and expected.value is not :group(_, _)
+      and expected.value != found.value {
+    flags(drifts_between(baseline, reported), steps)
+  }
+}
+
+pub proof fn an_unchanged_place_is_never_reported(
+  baseline: Part,
+  reported: Part,
+  steps: List<Step>,
+) {
+  claim if identical(part_at(baseline, steps).value, part_at(reported, steps).value) {
+    not names(drifts_between(baseline, reported), steps)
+  }
+}
+
+pub proof fn absent_matches_only_absent(baseline: Part, reported: Part, steps: List<Step>) {
+  claim if (part_at(baseline, steps).value is :absent)
+      != (part_at(reported, steps).value is :absent) {
+    flags(drifts_between(baseline, reported), steps)
+  }
+}
+
+pub proof fn nothing_drifts_from_itself(settings: Part) {
+  claim drifts_between(settings, settings).is_empty()
+}
+
+pub proof fn every_path_leads_somewhere(baseline: Part, reported: Part) {
+  claim every drift in drifts_between(baseline, reported) {
+    part_at(baseline, drift.steps).value is not :missing
+      or part_at(reported, drift.steps).value is not :missing
+  }
+}
+
+// A generic function is proved only for the types that it's called with, so this calls `compare`.
+pub data Sample { power: Int, label: Text?, fans: List<Int> }
+Sample is Settings { power as :within(2) }
+
+pub fn compare_samples(baseline: Sample, reported: Sample) -> List<Drift> {
+  claim if baseline == reported { result.is_empty() }
+
+  compare(baseline, reported)
+}
