@@ -31,6 +31,20 @@ pub proof fn a_margin_decides(baseline: Part, reported: Part, steps: List<Step>)
   }
 }
 
+pub proof fn a_decimal_margin_is_in_whole_units(baseline: Part, reported: Part, steps: List<Step>) {
+  spec expected = part_at(baseline, steps)
+  spec found = part_at(reported, steps)
+  spec report = drifts_between(baseline, reported)
+
+  claim if expected.value is :decimal(a, places)
+      and found.value is :decimal(b, other_places)
+      and places == other_places
+      and expected.tolerance is :within(margin) {
+    limit = margin * 10.power(places)
+    if a - b <= limit and b - a <= limit { not names(report, steps) } else { flags(report, steps) }
+  }
+}
+
 pub proof fn spellings_decide(baseline: Part, reported: Part, steps: List<Step>) {
   spec expected = part_at(baseline, steps)
   spec found = part_at(reported, steps)
@@ -47,12 +61,14 @@ pub proof fn spellings_decide(baseline: Part, reported: Part, steps: List<Step>)
   }
 }
 
+// Floats are left out, since a NaN matches a NaN though the two aren't equal.
 pub proof fn exact_allows_no_change(baseline: Part, reported: Part, steps: List<Step>) {
   spec expected = part_at(baseline, steps)
   spec found = part_at(reported, steps)
 
   claim if expected.tolerance is :exact
       and expected.value is not :group(_, _)
+      and expected.value is not :float(_)
       and expected.value != found.value {
     flags(drifts_between(baseline, reported), steps)
   }

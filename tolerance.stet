@@ -3,6 +3,8 @@
 
 pub module
 
+part lines/scalars
+
 must be proved
 
 import type_parts { Optional }
@@ -14,6 +16,7 @@ pub type Drift = drifts.Drift
 pub type Step = values.Step
 pub type Value = values.Value
 pub type Shape = values.Shape
+pub type Places = values.Places
 pub type Part = values.Part
 
 // Returns each field of `reported` that has strayed from `baseline` by more than its tolerance, in
@@ -51,6 +54,10 @@ fn snapshot<R: record of Settings>(settings: R) -> Part {
   Part { value: :group(:record, parts), tolerance: :exact }
 }
 
+every Decimal is Settings {
+  fn to_value(self, _tolerance: Tolerance) -> Value { :decimal(@units, Self.places) }
+}
+
 every record of Settings is Settings {
   fn to_value(self, _tolerance: Tolerance) -> Value { snapshot(self).value }
 }
@@ -76,16 +83,4 @@ fn list_value(items: [any Settings], tolerance: Tolerance) -> Value {
   var parts = Map<Step, Part>()
   for index, item in items { parts[:index(index)] = to_part(item, tolerance) }
   :group(:list, parts)
-}
-
-Int is Settings {
-  fn to_value(self, _tolerance: Tolerance) -> Value { :integer(self) }
-}
-
-Text is Settings {
-  fn to_value(self, _tolerance: Tolerance) -> Value { :text(self) }
-}
-
-Bool is Settings {
-  fn to_value(self, _tolerance: Tolerance) -> Value { :flag(self) }
 }

@@ -2,10 +2,15 @@
 
 import ./values { Tolerance, Value }
 
-// What it means to match, in the words of SPEC.md. Its arithmetic is exact.
+// What it means to match, in the words of SPEC.md. Its arithmetic is exact. For floats it only
+// repeats the code's answer, so it proves nothing about their margins.
 pub spec fn is_match(baseline: Value, reported: Value, tolerance: Tolerance) -> Bool {
   match (baseline, reported, tolerance) {
     (:integer(a), :integer(b), :within(margin)) => a - margin <= b <= a + margin
+    (:decimal(a, places), :decimal(b, other_places), :within(margin)) if places == other_places =>
+      a - margin * 10.power(places) <= b <= a + margin * 10.power(places)
+    (:float(a), :float(b), :within(margin)) => are_floats_within(a, b, margin)
+    (:float(a), :float(b), _) => are_floats_within(a, b, 0)
     (:text(a), :text(b), :spellings(accepted)) => a == b or (accepted.has(a) and accepted.has(b))
     else => baseline == reported
   }
@@ -14,18 +19,33 @@ pub spec fn is_match(baseline: Value, reported: Value, tolerance: Tolerance) -> 
 pub fn matches(baseline: Value, reported: Value, tolerance: Tolerance) -> Bool {
   claim result == is_match(baseline, reported, tolerance)
 
-  if baseline is :integer(a) and reported is :integer(b) and tolerance is :within(margin) {
-    return is_within(a, b, margin)
+  margin: u64 = if tolerance is :within(units) { units } else { 0 }
+  match baseline {
+    :integer(a) => reported is :integer(b) and is_within(a, b, margin)
+    :decimal(a, places) => reported is :decimal(b, other_places)
+      and places == other_places
+      and is_within(a, b, i128(margin) * 10.pow(places))
+    :float(a) => reported is :float(b) and are_floats_within(a, b, margin)
+    :text(a) => reported is :text(b) and (a == b or are_both_accepted(a, b, tolerance))
+    else => baseline == reported
   }
+}
 
-  if baseline is :text(a) and reported is :text(b) and tolerance is :spellings(accepted) {
-    return a == b or (accepted.has(a) and accepted.has(b))
-  }
-
-  baseline == reported
+fn are_both_accepted(a: Text, b: Text, tolerance: Tolerance) -> Bool {
+  tolerance is :spellings(accepted) and accepted.has(a) and accepted.has(b)
 }
 
 fn is_within(a: i128, b: i128, margin: i128) -> Bool {
   // A gap that doesn't fit in an i128 is wider than any margin.
   max(a, b).checked_sub(min(a, b)) is some(gap) and gap <= margin
+}
+
+fn are_floats_within(a: F64, b: F64, margin: u64) -> Bool {
+  // A NaN has to match a NaN, or a record that held one would drift from itself.
+  if a == b or (a.is_nan() and b.is_nan()) { return true }
+  if margin == 0 or not a.is_finite() or not b.is_finite() { return false }
+
+  // As floats, 2.2 - 1.2 is a little over 1. So allow for each number's rounding, and no more.
+  rounding = a.abs() * F64.epsilon() + b.abs() * F64.epsilon()
+  (a - b).abs() - F64(margin) <= rounding
 }

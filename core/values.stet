@@ -9,9 +9,15 @@ pub type Value =
   | absent  // An optional that's none. One that's present is just the value that it holds.
   | holds_absent(Size)  // A present optional with none inside it, below this many `some`s.
   | integer(i128)
+  | decimal(units: Int, places: Places)  // 1.50 is 150 units with 2 places.
+  | float(F64)
   | text(Text)
   | flag(Bool)
+  | duration(Duration)
+  | moment(Moment)
   | group(Shape, Map<Step, Part>)
+
+pub type Places = Int where 0 <= it <= 18
 
 pub type Shape = record | list
 

@@ -1,0 +1,75 @@
+// The built-in types that hold a single value.
+
+part of tolerance
+
+Int is Settings {
+  fn to_value(self, _tolerance: Tolerance) -> Value { :integer(self) }
+}
+
+i8 is Settings {
+  fn to_value(self, _tolerance: Tolerance) -> Value { :integer(self) }
+}
+
+i16 is Settings {
+  fn to_value(self, _tolerance: Tolerance) -> Value { :integer(self) }
+}
+
+i32 is Settings {
+  fn to_value(self, _tolerance: Tolerance) -> Value { :integer(self) }
+}
+
+i128 is Settings {
+  fn to_value(self, _tolerance: Tolerance) -> Value { :integer(self) }
+}
+
+u8 is Settings {
+  fn to_value(self, _tolerance: Tolerance) -> Value { :integer(self) }
+}
+
+u16 is Settings {
+  fn to_value(self, _tolerance: Tolerance) -> Value { :integer(self) }
+}
+
+u32 is Settings {
+  fn to_value(self, _tolerance: Tolerance) -> Value { :integer(self) }
+}
+
+u64 is Settings {
+  fn to_value(self, _tolerance: Tolerance) -> Value { :integer(self) }
+}
+
+F64 is Settings {
+  fn to_value(self, _tolerance: Tolerance) -> Value { :float(self) }
+}
+
+F32 is Settings {
+  fn to_value(self, _tolerance: Tolerance) -> Value {
+    // Going by its text keeps 0.1 as 0.1, where widening it would give 0.10000000149011612.
+    if not @is_finite() { return :float(F64(self)) }
+    :float("{self}".to_float() else panic("a finite float prints as a number"))
+  }
+}
+
+Text is Settings {
+  fn to_value(self, _tolerance: Tolerance) -> Value { :text(self) }
+}
+
+Str is Settings {
+  fn to_value(self, _tolerance: Tolerance) -> Value { :text(self) }
+}
+
+Char is Settings {
+  fn to_value(self, _tolerance: Tolerance) -> Value { :text("{self}") }
+}
+
+Bool is Settings {
+  fn to_value(self, _tolerance: Tolerance) -> Value { :flag(self) }
+}
+
+Duration is Settings {
+  fn to_value(self, _tolerance: Tolerance) -> Value { :duration(self) }
+}
+
+Moment is Settings {
+  fn to_value(self, _tolerance: Tolerance) -> Value { :moment(self) }
+}

@@ -1,0 +1,72 @@
+import tolerance { Settings, compare }
+
+data Exact<T> { value: T }
+data Loose<T> { value: T }
+Loose<T: Settings> is Settings { value as :within(1) }
+
+fn is_same<T: Settings + Copy>(a: T, b: T) -> Bool {
+  compare(Exact<T> { value: a }, Exact<T> { value: b }).is_empty()
+}
+
+fn is_close<T: Settings + Copy>(a: T, b: T) -> Bool {
+  compare(Loose<T> { value: a }, Loose<T> { value: b }).is_empty()
+}
+
+test "integers of every width keep their margin at the ends of their range" {
+  expect is_close<u8>(255, 254) and not is_close<u8>(255, 0)
+  expect is_close<u16>(0, 1) and not is_close<u16>(0, 65535)
+  expect is_close<u32>(0, 1) and not is_close<u32>(0, u32.max_value())
+  expect is_close(u64.max_value(), u64.max_value() - 1) and not is_close<u64>(0, u64.max_value())
+  expect is_close<i8>(-128, -127) and not is_close<i8>(-128, 127)
+  expect is_close<i16>(0, -1) and not is_close<i16>(1, -1)
+  expect is_close<i32>(0, -1) and not is_close<i32>(1, -1)
+  expect not is_close(Int.min_value(), Int.max_value())
+  expect not is_close(i128.min_value(), i128.max_value())
+}
+
+type Volts = Decimal(2)
+type Fine = Decimal(18)
+
+test "a Decimal's margin is in whole units, and not in its last place" {
+  expect is_close<Volts>(3.30, 4.30) and not is_close<Volts>(3.30, 4.31)
+  expect is_close<Volts>(0.50, -0.50) and not is_close<Volts>(0.50, -0.51)
+  expect is_close<Fine>(8, 9) and not is_close<Fine>(8, 9.000000000000000001)
+  expect not is_same<Volts>(3.30, 3.31)
+}
+
+test "floats that are written a margin apart are within it" {
+  for hundredths in -2000..2000 {
+    low = F64(hundredths) / 100.0
+    (edge, beyond) = (F64(hundredths + 100) / 100.0, F64(hundredths + 101) / 100.0)
+    expect is_close(low, edge) and is_close(edge, low) and is_close(F32(low), F32(edge))
+    expect not is_close(low, beyond) and not is_close(beyond, low)
+    expect not is_close(F32(low), F32(beyond))
+  }
+}
+
+test "a float's margin isn't noticeably wider than it's declared" {
+  expect not is_close(1.2, 2.200000000001)
+  expect not is_close(F64.max_value(), -F64.max_value())
+  expect not is_same(1.0, 1.0 + F64.epsilon())
+}
+
+test "NaN and the infinities match only themselves" {
+  floats = [0.0 / 0.0, F64.infinity(), -F64.infinity(), 1.0]
+  (i, j) = (each(0..4), each(0..4))
+  expect is_same(floats[i], floats[j]) == (i == j)
+  expect is_close(floats[i], floats[j]) == (i == j)
+  expect is_close(F32(floats[i]), F32(floats[j])) == (i == j)
+}
+
+test "floats are exactly the same only when they're equal" (a: F32, b: F32) {
+  expect is_same(a, b) == (a == b or (a.is_nan() and b.is_nan()))
+  expect is_same(0.0, -0.0)
+}
+
+test "other single values match only when they're equal" {
+  expect is_same<Str>("a", "a") and not is_same<Str>("a", "A")
+  expect is_same<Char>('é', 'é') and not is_same<Char>('é', 'e')
+  expect is_same(1m, 60s) and not is_same(1s, 1s + 1us)
+  expect is_same(Moment.epoch(), Moment.epoch())
+    and not is_same(Moment.epoch(), Moment.epoch() + 1us)
+}
