@@ -1,10 +1,19 @@
 // Finds every place where two trees of values differ by more than their tolerance.
 
 import ./matching { is_match, matches }
-import ./values { Part, Step, Tolerance, Value }
+import ./values { Part, Step, Tolerance, Value, path_text }
 
 // One field or item that has strayed. `steps` leads to it from the record that was compared.
 pub data Drift { steps: List<Step>, baseline: Value, reported: Value, tolerance: Tolerance }
+
+// Says where the drift is, as in `radios[1].power`.
+pub fn Drift.path(self) -> Text { path_text(@steps) }
+
+Drift is Shown {
+  fn text(self) -> Text {
+    "{@path()}: baseline {@baseline}, reported {@reported} ({@tolerance})"
+  }
+}
 
 const missing_part = Part { value: :missing, tolerance: :exact }
 

@@ -1,6 +1,8 @@
 // Settings as plain data. Every record is turned into these types before it's compared, so that one
 // comparison, and one proof of it, serves records of every shape.
 
+import json
+
 // How far a field may stray from its baseline.
 pub type Tolerance = exact | within(u64) | spellings(List<Text>)
 
@@ -25,3 +27,69 @@ pub type Shape = record | list
 pub type Step = field(Text) | index(Size)
 
 pub data Part { value: Value, tolerance: Tolerance }
+
+Tolerance is Shown {
+  fn text(self) -> Text {
+    match self {
+      :exact => "exact"
+      :within(margin) => "±{margin}"
+      :spellings(accepted) => "spellings {accepted.map(each => json.quote(each)).join(", ")}"
+    }
+  }
+}
+
+// Text is quoted and escaped, so a device can't pass for `absent`, or add a line to a report.
+Value is Shown {
+  fn text(self) -> Text {
+    match self {
+      :missing => "missing"
+      :absent => "absent"
+      :holds_absent(depth) => "some(".repeat(depth) + "absent" + ")".repeat(depth)
+      :integer(n) => "{n}"
+      :decimal(units, places) => decimal_text(units, places)
+      :float(x) => "{x}"
+      :text(text) => json.quote(text)
+      :flag(is_set) => "{is_set}"
+      :duration(duration) => "{duration}"
+      :moment(moment) => "{moment}"
+      :group(shape, parts) => group_text(shape, parts)
+    }
+  }
+}
+
+fn decimal_text(units: Int, places: Places) -> Text {
+  if places == 0 { return "{units}" }
+
+  digits = "{i128(units).abs()}".pad_start(places + 1, '0')
+  point = digits.size - places
+  "{if units < 0 { "-" } else { "" }}{digits[..point]}.{digits[point..]}"
+}
+
+fn group_text(shape: Shape, parts: Map<Step, Part>) -> Text {
+  var entries = List<Text>()
+  for step, part in parts {
+    entries.push(match step {
+      :field(name) => "{name}: {part.value}"
+      :index(_) => "{part.value}"
+    })
+  }
+
+  inside = entries.join(", ")
+  match shape {
+    :record => "\{{inside}}"
+    :list => "[{inside}]"
+  }
+}
+
+// Writes a path as code would, as in `radios[1].power`.
+pub fn path_text(steps: [Step]) -> Text {
+  var path = ""
+  for step in steps {
+    match step {
+      :field(name) => path.add(if path.is_empty() { name } else { ".{name}" })
+      :index(index) => path.add("[{index}]")
+    }
+  }
+
+  path
+}

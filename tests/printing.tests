@@ -1,0 +1,45 @@
+import tolerance { Settings, Value, compare }
+
+data Port { name: Text, speeds: List<Int> }
+data Switch { fan: Int = 0, mode: Text = "on", ports: List<Port> = [], banner: Text? = none }
+
+Switch is Settings {
+  fan as :within(3)
+  mode as :spellings(["on", "ON"])
+}
+
+test "a drift prints as one line, with its path, both values and its tolerance" {
+  baseline = Switch { ports: [Port { name: "a", speeds: [10] }] }
+  reported = Switch {
+    fan: -4,
+    mode: "off\nfan: fine",
+    ports: [Port { name: "a", speeds: [100] }, Port { name: "b", speeds: [1, 2] }],
+    banner: "",
+  }
+
+  expect compare(baseline, reported).map(drift => "{drift}") == [
+    "fan: baseline 0, reported -4 (±3)",
+    `mode: baseline "on", reported "off\nfan: fine" (spellings "on", "ON")`,
+    "ports[0].speeds[0]: baseline 10, reported 100 (exact)",
+    `ports[1]: baseline missing, reported {name: "b", speeds: [1, 2]} (exact)`,
+    `banner: baseline absent, reported "" (exact)`,
+  ]
+}
+
+type Milli = Decimal(3)
+
+test "a Decimal prints as it would by itself" (amount: Milli) {
+  expect "{Value.decimal(amount.units, 3)}" == "{amount}"
+}
+
+fn printed(value: Value) -> Text { "{value}" }
+
+expect printed(:decimal(Int.min_value(), 18)) == "-9.223372036854775808"
+expect printed(:decimal(-5, 0)) == "-5"
+expect printed(:holds_absent(2)) == "some(some(absent))"
+expect printed(:float(0.25)) == "0.25" and printed(:flag(true)) == "true"
+
+test "times print down to the microsecond" {
+  expect printed(:duration(1s + 1us)) == "1.000001s"
+  expect printed(:moment(Moment.epoch() + 1us)) == "1970-01-01T00:00:00.000001Z"
+}
