@@ -3,11 +3,11 @@
 
 pub module
 
-part lines/scalars
+part lines/scalars, lines/shapes, lines/containers
 
 must be proved
 
-import type_parts { Optional }
+import type_parts { Array, Optional, Slice }
 import ./core/drifts
 import ./core/values
 
@@ -46,41 +46,5 @@ fn to_part(value: any Settings, tolerance: Tolerance) -> Part {
 }
 
 fn snapshot<R: record of Settings>(settings: R) -> Part {
-  var parts = Map<Step, Part>()
-  for part in R {
-    parts[:field(part.name)] = to_part(settings[part], part.note else :exact)
-  }
-
-  Part { value: :group(:record, parts), tolerance: :exact }
-}
-
-every Decimal is Settings {
-  fn to_value(self, _tolerance: Tolerance) -> Value { :decimal(@units, Self.places) }
-}
-
-every record of Settings is Settings {
-  fn to_value(self, _tolerance: Tolerance) -> Value { snapshot(self).value }
-}
-
-Optional<T: Settings> is Settings {
-  fn to_value(self, tolerance: Tolerance) -> Value {
-    claim (result is :absent) == (self is none)
-
-    held = self else return :absent
-    match held.to_value(tolerance) {
-      :absent => :holds_absent(1)
-      :holds_absent(depth) => :holds_absent(depth + 1)
-      value => value
-    }
-  }
-}
-
-List<T: Settings> is Settings {
-  fn to_value(self, tolerance: Tolerance) -> Value { list_value(self, tolerance) }
-}
-
-fn list_value(items: [any Settings], tolerance: Tolerance) -> Value {
-  var parts = Map<Step, Part>()
-  for index, item in items { parts[:index(index)] = to_part(item, tolerance) }
-  :group(:list, parts)
+  Part { value: record_value(settings, :exact), tolerance: :exact }
 }

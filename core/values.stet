@@ -21,10 +21,11 @@ pub type Value =
 
 pub type Places = Int where 0 <= it <= 18
 
-pub type Shape = record | list
+pub type Shape = record | list | case(Text)
 
-// The way from a group to one of its parts.
-pub type Step = field(Text) | index(Size)
+// The way from a group to one of its parts. A part that has no name, as in a tuple, goes by its
+// position, so the first is the field "0".
+pub type Step = field(Text) | index(Size) | case_field(case: Text, name: Text)
 
 pub data Part { value: Value, tolerance: Tolerance }
 
@@ -69,7 +70,7 @@ fn group_text(shape: Shape, parts: Map<Step, Part>) -> Text {
   var entries = List<Text>()
   for step, part in parts {
     entries.push(match step {
-      :field(name) => "{name}: {part.value}"
+      :field(name) | :case_field(_, name) => "{name}: {part.value}"
       :index(_) => "{part.value}"
     })
   }
@@ -78,6 +79,7 @@ fn group_text(shape: Shape, parts: Map<Step, Part>) -> Text {
   match shape {
     :record => "\{{inside}}"
     :list => "[{inside}]"
+    :case(name) => if parts.is_empty() { name } else { "{name}({inside})" }
   }
 }
 
@@ -88,6 +90,7 @@ pub fn path_text(steps: [Step]) -> Text {
     match step {
       :field(name) => path.add(if path.is_empty() { name } else { ".{name}" })
       :index(index) => path.add("[{index}]")
+      :case_field(case, name) => path.add(".{case}.{name}")
     }
   }
 

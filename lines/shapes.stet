@@ -1,0 +1,55 @@
+// The types that a caller declares. The first block that fits a type is the one that's used.
+
+part of tolerance
+
+every Decimal is Settings {
+  fn to_value(self, _tolerance: Tolerance) -> Value { :decimal(@units, Self.places) }
+}
+
+// A refined or distinct type, a Box or a Frozen is compared as what's inside it.
+every wrapper of Settings is Settings {
+  fn to_value(self, tolerance: Tolerance) -> Value {
+    for part in Self { return self[part].to_value(tolerance) }
+    panic("a wrapper has one part")
+  }
+}
+
+// An address or a date is one setting, so it's compared as its text, and not as the numbers in it.
+every FromText is Settings {
+  fn to_value(self, _tolerance: Tolerance) -> Value { :text("{self}") }
+}
+
+every record of Settings is Settings {
+  fn to_value(self, tolerance: Tolerance) -> Value { record_value(self, tolerance) }
+}
+
+every variant of Settings is Settings {
+  fn to_value(self, _tolerance: Tolerance) -> Value {
+    match self {
+      for case(held) => {
+        var parts = Map<Step, Part>()
+        for part in case {
+          step = Step.case_field(case.name, name_or_position(part.name, part.index))
+          parts[step] = to_part(held[part], case.note else :exact)
+        }
+
+        :group(:case(case.name), parts)
+      }
+    }
+  }
+}
+
+// A tuple can't declare tolerances, so its parts get that of the field that holds it.
+fn record_value<R: record of Settings>(record: R, tolerance: Tolerance) -> Value {
+  var parts = Map<Step, Part>()
+  for part in R {
+    declared = if R.facts.is_tuple { tolerance } else { part.note else :exact }
+    parts[:field(name_or_position(part.name, part.index))] = to_part(record[part], declared)
+  }
+
+  :group(:record, parts)
+}
+
+fn name_or_position(name: Str, position: Int) -> Text {
+  if name.is_empty() { "{position}" } else { name }
+}

@@ -1,0 +1,88 @@
+import addr
+import time
+import tolerance { Settings, compare }
+
+fn lines<R: record of Settings>(baseline: R, reported: R) -> List<Text> {
+  compare(baseline, reported).map(drift => "{drift}")
+}
+
+type Speed = off | auto | fixed(Int) | ramp(from: Int, to: Int)
+Speed is Settings { fixed as :within(50) }
+data Fan { speed: Speed }
+
+test "a variant drifts as a whole when its case changes" {
+  expect lines(Fan { speed: :off }, Fan { speed: :auto })
+    == ["speed: baseline off, reported auto (exact)"]
+  expect lines(Fan { speed: :fixed(0) }, Fan { speed: :ramp(0, 9) })
+    == ["speed: baseline fixed(0: 0), reported ramp(from: 0, to: 9) (exact)"]
+}
+
+test "the values of one case are held to that case's tolerance" {
+  expect lines(Fan { speed: :fixed(900) }, Fan { speed: :fixed(950) }).is_empty()
+  expect lines(Fan { speed: :fixed(900) }, Fan { speed: :fixed(951) })
+    == ["speed.fixed.0: baseline 900, reported 951 (±50)"]
+  expect lines(Fan { speed: :ramp(1, 2) }, Fan { speed: :ramp(1, 3) })
+    == ["speed.ramp.to: baseline 2, reported 3 (exact)"]
+}
+
+data Curve { span: (Int, Int), points: [u8; 2], rest: [Int] }
+Curve is Settings { span as :within(1), points as :within(2), rest as :within(3) }
+
+test "tuples, arrays and slices pass their field's tolerance on" {
+  baseline = Curve { span: (0, 0), points: [0, 0], rest: [0, 0] }
+  reported = Curve { span: (2, 1), points: [2, 3], rest: [4, 3] }
+  expect lines(baseline, reported) == [
+    "span.0: baseline 0, reported 2 (±1)",
+    "points[1]: baseline 0, reported 3 (±2)",
+    "rest[0]: baseline 0, reported 4 (±3)",
+  ]
+}
+
+expect lines((1, 2), (3, 2)) == ["0: baseline 1, reported 3 (exact)"]
+
+type Percent = Int where 0 <= it <= 100
+type Dbm = distinct i8
+type Volts = Decimal(1) where it >= 0
+data Wrapped { load: Percent, power: Dbm, supply: Volts, boxed: Box<Int>, frozen: Frozen<Int?> }
+
+Wrapped is Settings {
+  load as :within(1), power as :within(1), supply as :within(1)
+  boxed as :within(1), frozen as :within(1)
+}
+
+fn wrapped(n: u8) -> Wrapped {
+  Wrapped {
+    load: Percent(n),
+    power: Dbm(i8(n)),
+    supply: Volts(n),
+    boxed: Box.of(Int(n)),
+    frozen: Frozen.of(some(Int(n))),
+  }
+}
+
+test "a wrapper is compared as what's inside it" {
+  expect lines(wrapped(0), wrapped(1)).is_empty()
+  expect lines(wrapped(0), wrapped(2)) == [
+    "load: baseline 0, reported 2 (±1)",
+    "power: baseline 0, reported 2 (±1)",
+    "supply: baseline 0.0, reported 2.0 (±1)",
+    "boxed: baseline 0, reported 2 (±1)",
+    "frozen: baseline 0, reported 2 (±1)",
+  ]
+}
+
+data Lease { gateway: addr.Addr, ends: time.Date }
+
+fn lease(gateway: Str, ends: Str) -> Lease {
+  Lease {
+    gateway: addr.Addr.read(gateway) else panic("not an address"),
+    ends: time.Date.read(ends) else panic("not a date"),
+  }
+}
+
+test "addresses and dates are compared as their text" {
+  expect lines(lease("10.0.0.1", "2027-01-07"), lease("10.0.0.2", "2027-02-08")) == [
+    `gateway: baseline "10.0.0.1", reported "10.0.0.2" (exact)`,
+    `ends: baseline "2027-01-07", reported "2027-02-08" (exact)`,
+  ]
+}
