@@ -21,11 +21,11 @@ pub type Value =
 
 pub type Places = Int where 0 <= it <= 18
 
-pub type Shape = record | list | case(Text)
+pub type Shape = record | list | map | set | case(Text)
 
 // The way from a group to one of its parts. A part that has no name, as in a tuple, goes by its
-// position, so the first is the field "0".
-pub type Step = field(Text) | index(Size) | case_field(case: Text, name: Text)
+// position, so the first is the field "0". A key, or a member of a Set, is given as it prints.
+pub type Step = field(Text) | index(Size) | key(Text) | case_field(case: Text, name: Text)
 
 pub data Part { value: Value, tolerance: Tolerance }
 
@@ -72,12 +72,13 @@ fn group_text(shape: Shape, parts: Map<Step, Part>) -> Text {
     entries.push(match step {
       :field(name) | :case_field(_, name) => "{name}: {part.value}"
       :index(_) => "{part.value}"
+      :key(key) => if shape is :set { key } else { "{key}: {part.value}" }
     })
   }
 
   inside = entries.join(", ")
   match shape {
-    :record => "\{{inside}}"
+    :record | :map | :set => "\{{inside}}"
     :list => "[{inside}]"
     :case(name) => if parts.is_empty() { name } else { "{name}({inside})" }
   }
@@ -90,6 +91,7 @@ pub fn path_text(steps: [Step]) -> Text {
     match step {
       :field(name) => path.add(if path.is_empty() { name } else { ".{name}" })
       :index(index) => path.add("[{index}]")
+      :key(key) => path.add("[{key}]")
       :case_field(case, name) => path.add(".{case}.{name}")
     }
   }

@@ -27,6 +27,30 @@ Array<T: Settings, n> is Settings {
   fn to_value(self, tolerance: Tolerance) -> Value { list_value(self, tolerance) }
 }
 
+Map<K: Settings + Key, V: Settings> is Settings {
+  fn to_value(self, tolerance: Tolerance) -> Value {
+    var parts = Map<Step, Part>(), seen = Map<Text, Int>()
+    for key, value in self { parts[key_step(key, edit seen)] = to_part(value, tolerance) }
+    :group(:map, parts)
+  }
+}
+
+Set<T: Settings + Key> is Settings {
+  fn to_value(self, _tolerance: Tolerance) -> Value {
+    var parts = Map<Step, Part>(), seen = Map<Text, Int>()
+    for member in self { parts[key_step(member, edit seen)] = to_part(member, :exact) }
+    :group(:set, parts)
+  }
+}
+
+// Keys that differ only in a skipped field print alike. They're numbered, so that none is lost.
+fn key_step(key: any Settings, edit seen: Map<Text, Int>) -> Step {
+  text = "{key.to_value(:exact)}"
+  edit count = seen.get_or_insert(text, 0)
+  count += 1
+  :key(if count == 1 { text } else { "{text} #{count}" })
+}
+
 fn list_value(items: [any Settings], tolerance: Tolerance) -> Value {
   var parts = Map<Step, Part>()
   for index, item in items { parts[:index(index)] = to_part(item, tolerance) }

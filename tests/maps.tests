@@ -1,0 +1,52 @@
+import tolerance { Settings, compare }
+
+data Board { limits: Map<Text, Int>? = none, vlans: Set<u16>? = none }
+Board is Settings { limits as :within(2) }
+
+fn limits(pairs: [(Text, Int)]) -> Board { Board { limits: Map.of_pairs(pairs) } }
+
+fn lines<R: record of Settings>(baseline: R, reported: R) -> List<Text> {
+  compare(baseline, reported).map(drift => "{drift}")
+}
+
+test "a Map's values are compared by key, in whatever order they came" {
+  expect lines(limits([("cpu", 80), ("psu", 60)]), limits([("psu", 62), ("cpu", 78)])).is_empty()
+  expect lines(limits([("cpu", 80), ("psu", 60)]), limits([("gpu", 60), ("cpu", 83)])) == [
+    `limits["cpu"]: baseline 80, reported 83 (±2)`,
+    `limits["psu"]: baseline 60, reported missing (±2)`,
+    `limits["gpu"]: baseline missing, reported 60 (±2)`,
+  ]
+}
+
+test "a Set drifts by each member that only one side has" {
+  expect lines(Board { vlans: Set.of([1, 2, 3]) }, Board { vlans: Set.of([4, 3, 1]) }) == [
+    "vlans[2]: baseline 2, reported missing (exact)",
+    "vlans[4]: baseline missing, reported 4 (exact)",
+  ]
+}
+
+test "an absent Map or Set doesn't match an empty one" {
+  expect lines(Board { vlans: Set<u16>() }, limits([])) == [
+    "limits: baseline absent, reported \{} (±2)",
+    "vlans: baseline \{}, reported absent (exact)",
+  ]
+  expect lines(Board { vlans: Set.of([1, 2]) }, limits([("cpu", 80)])) == [
+    `limits: baseline absent, reported {"cpu": 80} (±2)`,
+    "vlans: baseline \{1, 2}, reported absent (exact)",
+  ]
+}
+
+data Slot { bank: Int, serial: Int = 0 }
+Slot is Settings { skip serial }
+data Rack { loads: Map<Slot, Int> }
+
+fn rack(first: Int, second: Int) -> Rack {
+  Rack { loads: Map.of_pairs([(Slot { bank: 1 }, first), (Slot { bank: 1, serial: 9 }, second)]) }
+}
+
+test "keys that print alike don't hide each other" {
+  expect lines(rack(1, 2), rack(3, 4)) == [
+    "loads[\{bank: 1}]: baseline 1, reported 3 (exact)",
+    "loads[\{bank: 1} #2]: baseline 2, reported 4 (exact)",
+  ]
+}
