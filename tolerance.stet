@@ -3,11 +3,11 @@
 
 pub module
 
-part lines/scalars, lines/shapes, lines/containers
+part lines/scalars, lines/shapes, lines/containers, lines/fitting
 
 must be proved
 
-import type_parts { Array, Optional, Slice }
+import type_parts { Array, Optional, Place, Refused, Slice }
 import ./core/drifts
 import ./core/values
 
@@ -37,9 +37,14 @@ pub fn compare<R: record of Settings>(baseline: R, reported: R) -> List<Drift> {
 pub trait Settings reads {
   note Tolerance
 
+  internal const contents: Contents = :other
+
   // `tolerance` is that of the field that holds the value, which a list passes on to its items.
   internal to_value(self, tolerance: Tolerance) -> Value uses nothing
 }
+
+// Decides which tolerances a field can have: a margin needs numbers, and spellings need text.
+pub type Contents = numbers | text | other
 
 fn to_part(value: any Settings, tolerance: Tolerance) -> Part {
   Part { value: value.to_value(tolerance), tolerance }

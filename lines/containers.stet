@@ -3,6 +3,7 @@
 part of tolerance
 
 Optional<T: Settings> is Settings {
+  contents = T.contents
   fn to_value(self, tolerance: Tolerance) -> Value {
     claim (result is :absent) == (self is none)
 
@@ -16,18 +17,22 @@ Optional<T: Settings> is Settings {
 }
 
 List<T: Settings> is Settings {
+  contents = T.contents
   fn to_value(self, tolerance: Tolerance) -> Value { list_value(self, tolerance) }
 }
 
 Slice<T: Settings> is Settings {
+  contents = T.contents
   fn to_value(self, tolerance: Tolerance) -> Value { list_value(self, tolerance) }
 }
 
 Array<T: Settings, n> is Settings {
+  contents = T.contents
   fn to_value(self, tolerance: Tolerance) -> Value { list_value(self, tolerance) }
 }
 
 Map<K: Settings + Key, V: Settings> is Settings {
+  contents = V.contents
   fn to_value(self, tolerance: Tolerance) -> Value {
     var parts = Map<Step, Part>(), seen = Map<Text, Int>()
     for key, value in self { parts[key_step(key, edit seen)] = to_part(value, tolerance) }

@@ -3,46 +3,57 @@
 part of tolerance
 
 Int is Settings {
+  contents = :numbers
   fn to_value(self, _tolerance: Tolerance) -> Value { :integer(self) }
 }
 
 i8 is Settings {
+  contents = :numbers
   fn to_value(self, _tolerance: Tolerance) -> Value { :integer(self) }
 }
 
 i16 is Settings {
+  contents = :numbers
   fn to_value(self, _tolerance: Tolerance) -> Value { :integer(self) }
 }
 
 i32 is Settings {
+  contents = :numbers
   fn to_value(self, _tolerance: Tolerance) -> Value { :integer(self) }
 }
 
 i128 is Settings {
+  contents = :numbers
   fn to_value(self, _tolerance: Tolerance) -> Value { :integer(self) }
 }
 
 u8 is Settings {
+  contents = :numbers
   fn to_value(self, _tolerance: Tolerance) -> Value { :integer(self) }
 }
 
 u16 is Settings {
+  contents = :numbers
   fn to_value(self, _tolerance: Tolerance) -> Value { :integer(self) }
 }
 
 u32 is Settings {
+  contents = :numbers
   fn to_value(self, _tolerance: Tolerance) -> Value { :integer(self) }
 }
 
 u64 is Settings {
+  contents = :numbers
   fn to_value(self, _tolerance: Tolerance) -> Value { :integer(self) }
 }
 
 F64 is Settings {
+  contents = :numbers
   fn to_value(self, _tolerance: Tolerance) -> Value { :float(self) }
 }
 
 F32 is Settings {
+  contents = :numbers
   fn to_value(self, _tolerance: Tolerance) -> Value {
     // Going by its text keeps 0.1 as 0.1, where widening it would give 0.10000000149011612.
     if not @is_finite() { return :float(F64(self)) }
@@ -51,14 +62,17 @@ F32 is Settings {
 }
 
 Text is Settings {
+  contents = :text
   fn to_value(self, _tolerance: Tolerance) -> Value { :text(self) }
 }
 
 Str is Settings {
+  contents = :text
   fn to_value(self, _tolerance: Tolerance) -> Value { :text(self) }
 }
 
 Char is Settings {
+  contents = :text
   fn to_value(self, _tolerance: Tolerance) -> Value { :text("{self}") }
 }
 

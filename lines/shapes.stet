@@ -3,11 +3,13 @@
 part of tolerance
 
 every Decimal is Settings {
+  contents = :numbers
   fn to_value(self, _tolerance: Tolerance) -> Value { :decimal(@units, Self.places) }
 }
 
 // A refined or distinct type, a Box or a Frozen is compared as what's inside it.
 every wrapper of Settings is Settings {
+  contents = wrapped_contents<Self>()
   fn to_value(self, tolerance: Tolerance) -> Value {
     for part in Self { return self[part].to_value(tolerance) }
     panic("a wrapper has one part")
@@ -16,15 +18,18 @@ every wrapper of Settings is Settings {
 
 // An address or a date is one setting, so it's compared as its text, and not as the numbers in it.
 every FromText is Settings {
+  contents = :text
   fn to_value(self, _tolerance: Tolerance) -> Value { :text("{self}") }
 }
 
 every record of Settings is Settings {
+  contents = record_contents<Self>()
   fn to_value(self, tolerance: Tolerance) -> Value { record_value(self, tolerance) }
 }
 
 every variant of Settings is Settings {
   fn to_value(self, _tolerance: Tolerance) -> Value {
+    _ = are_cases_checked<Self>
     match self {
       for case(held) => {
         var parts = Map<Step, Part>()
@@ -41,6 +46,7 @@ every variant of Settings is Settings {
 
 // A tuple can't declare tolerances, so its parts get that of the field that holds it.
 fn record_value<R: record of Settings>(record: R, tolerance: Tolerance) -> Value {
+  _ = are_fields_checked<R>
   var parts = Map<Step, Part>()
   for part in R {
     declared = if R.facts.is_tuple { tolerance } else { part.note else :exact }

@@ -1,0 +1,52 @@
+// Refuses to build a program that declares a tolerance where it can't apply, such as a margin on
+// text. That field would otherwise be compared exactly, and nothing would say so.
+
+part of tolerance
+
+// These are worked out by the build, for each type whose code names them.
+const are_fields_checked<R: record of Settings>: Bool = check_fields<R>()
+const are_cases_checked<V: variant of Settings>: Bool = check_cases<V>()
+
+fn check_fields<R: record of Settings>() -> Bool {
+  for part<F> in R {
+    check_fit(part.name, part.place, part.note else :exact, F.contents)
+  }
+
+  true
+}
+
+fn check_cases<V: variant of Settings>() -> Bool {
+  for case in V {
+    declared = case.note else :exact
+    if case.size == 0 { check_fit(case.name, case.place, declared, :other) }
+    for _part<F> in case { check_fit(case.name, case.place, declared, F.contents) }
+  }
+
+  true
+}
+
+fn check_fit(name: Str, at: Place, tolerance: Tolerance, contents: Contents) {
+  if tolerance is :within(_) and contents is not :numbers {
+    fail Refused { message: "`{name}` has a margin, which is only for numbers.", at }
+  }
+
+  if tolerance is :spellings(_) and contents is not :text {
+    fail Refused { message: "`{name}` has spellings, which are only for text.", at }
+  }
+}
+
+fn wrapped_contents<W: wrapper of Settings>() -> Contents {
+  for _part<F> in W { return F.contents }
+  panic("a wrapper has one part")
+}
+
+// A tuple takes a tolerance if all of its parts do. Any other record's fields have their own.
+fn record_contents<R: record of Settings>() -> Contents {
+  if R.facts.is_tuple {
+    var kinds = Set<Contents>()
+    for _part<F> in R { _ = kinds.add(F.contents) }
+    if kinds.keys() is [only] { return only }
+  }
+
+  :other
+}
