@@ -2,7 +2,7 @@
 // don't use `is_match`, so a slip there can't hide here. The package's users can't import this
 // file.
 
-import ./core/drifts { Drift, drifts_between, part_at }
+import ./core/drifts { Drift, drifts_between, has_drifted, part_at }
 import ./core/values { Part, Step }
 import ./tolerance { Settings, compare }
 
@@ -13,6 +13,16 @@ spec fn names(report: [Drift], steps: [Step]) -> Bool {
 // The report names this place, or one that holds it.
 spec fn flags(report: [Drift], steps: [Step]) -> Bool {
   any drift in report { drift.steps.is_prefix_of(steps) }
+}
+
+proof fn reports_what_drifted(baseline: Part, reported: Part, steps: List<Step>) {
+  spec report = drifts_between(baseline, reported)
+
+  claim if has_drifted(part_at(baseline, steps), part_at(reported, steps)) {
+    flags(report, steps)
+  } else {
+    not names(report, steps)
+  }
 }
 
 pub proof fn a_margin_decides(baseline: Part, reported: Part, steps: List<Step>) {
@@ -29,6 +39,8 @@ pub proof fn a_margin_decides(baseline: Part, reported: Part, steps: List<Step>)
       flags(report, steps)
     }
   }
+
+  reports_what_drifted(baseline, reported, steps)
 }
 
 pub proof fn a_decimal_margin_is_in_whole_units(baseline: Part, reported: Part, steps: List<Step>) {
@@ -43,6 +55,8 @@ pub proof fn a_decimal_margin_is_in_whole_units(baseline: Part, reported: Part, 
     limit = margin * 10.power(places)
     if a - b <= limit and b - a <= limit { not names(report, steps) } else { flags(report, steps) }
   }
+
+  reports_what_drifted(baseline, reported, steps)
 }
 
 pub proof fn spellings_decide(baseline: Part, reported: Part, steps: List<Step>) {
@@ -59,6 +73,8 @@ pub proof fn spellings_decide(baseline: Part, reported: Part, steps: List<Step>)
       a == b or flags(report, steps)
     }
   }
+
+  reports_what_drifted(baseline, reported, steps)
 }
 
 // Floats are left out, since a NaN matches a NaN though the two aren't equal.
@@ -72,6 +88,8 @@ pub proof fn exact_allows_no_change(baseline: Part, reported: Part, steps: List<
       and expected.value != found.value {
     flags(drifts_between(baseline, reported), steps)
   }
+
+  reports_what_drifted(baseline, reported, steps)
 }
 
 pub proof fn an_unchanged_place_is_never_reported(
@@ -89,6 +107,8 @@ pub proof fn absent_matches_only_absent(baseline: Part, reported: Part, steps: L
       != (part_at(reported, steps).value is :absent) {
     flags(drifts_between(baseline, reported), steps)
   }
+
+  reports_what_drifted(baseline, reported, steps)
 }
 
 pub proof fn nothing_drifts_from_itself(settings: Part) {
@@ -102,12 +122,16 @@ pub proof fn every_path_leads_somewhere(baseline: Part, reported: Part) {
   }
 }
 
-// A generic function is proved only for the types that it's called with, so this calls `compare`.
+// A generic function is proved only for the types that it's called with. So this calls `compare` on
+// one record, and follows the rules all the way from its fields to the report.
 pub data Sample { power: Int, label: Text?, fans: List<Int> }
 Sample is Settings { power as :within(2) }
 
 pub fn compare_samples(baseline: Sample, reported: Sample) -> List<Drift> {
   claim if baseline == reported { result.is_empty() }
+  claim names(result, [:field("power")])
+    == (baseline.power - reported.power > 2 or reported.power - baseline.power > 2)
+  claim if (baseline.label is none) != (reported.label is none) { names(result, [:field("label")]) }
 
   compare(baseline, reported)
 }

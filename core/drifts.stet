@@ -72,6 +72,7 @@ spec fn is_complete_under(step: Step, report: [Drift], baseline: Part, reported:
 pub fn drifts_between(baseline: Part, reported: Part) -> List<Drift> {
   claim every drift in result { is_real(drift, baseline, reported) }
   claim is_complete(result, baseline, reported)
+  claim if identical(baseline, reported) { result.is_empty() }
   claim terminates
 
   if baseline.value is :group(a, expected) and reported.value is :group(b, found) and a == b {
