@@ -14,3 +14,16 @@
 3. An absent optional field never matches one that's present but empty, in either direction.
 4. A record compared with itself gives an empty report.
 5. Every reported path names a field that exists in the record's type.
+
+## Other rules
+- An optional record or list that only one side has is one drift, at that field. So is a variant
+  whose case changed.
+- A present optional that holds none doesn't match an absent one.
+- Spellings are compared byte for byte, with no trimming or folding of case.
+- A float's margin allows for rounding in the last digit, so 1.2 and 2.2 are within ±1. An exact
+  float gets no such allowance. NaN matches only NaN, and 0.0 matches -0.0.
+- A Duration or a Moment can't have a margin, since "whole units" wouldn't say which unit.
+- Declaring a nested record `:exact` doesn't override its own fields' tolerances.
+- A `FromText` type is one text when it's a field, so its own fields can't declare tolerances.
+- The order of a Map or a Set doesn't matter, and their keys and members have to match exactly. Keys
+  that differ only in a skipped field are paired in order, and the second's path ends in `#2`.
