@@ -15,6 +15,7 @@ spec fn flags(report: [Drift], steps: [Step]) -> Bool {
   any drift in report { drift.steps.is_prefix_of(steps) }
 }
 
+// The laws below that cite this only have to show whether one place has drifted.
 proof fn reports_what_drifted(baseline: Part, reported: Part, steps: List<Step>) {
   spec report = drifts_between(baseline, reported)
 

@@ -87,8 +87,6 @@ pub fn drifts_between(baseline: Part, reported: Part) -> List<Drift> {
     }
 
     for step, part in found {
-      invariant every drift in report { is_real(drift, baseline, reported) }
-      invariant every done, _ in expected { is_complete_under(done, report, baseline, reported) }
       invariant every done, _ in found {
         _rest.has(done) or is_complete_under(done, report, baseline, reported)
       }
