@@ -136,3 +136,16 @@ pub fn compare_samples(baseline: Sample, reported: Sample) -> List<Drift> {
 
   compare(baseline, reported)
 }
+
+pub data TextSample { name: Text, mode: Text }
+TextSample is Settings { mode as :spellings(["on", "ON"]) }
+
+pub fn compare_texts(baseline: TextSample, reported: TextSample) -> List<Drift> {
+  spec are_both_on = (baseline.mode == "on" or baseline.mode == "ON")
+    and (reported.mode == "on" or reported.mode == "ON")
+
+  claim names(result, [:field("name")]) == (baseline.name != reported.name)
+  claim names(result, [:field("mode")]) == (baseline.mode != reported.mode and not are_both_on)
+
+  compare(baseline, reported)
+}
