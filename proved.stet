@@ -149,3 +149,19 @@ pub fn compare_texts(baseline: TextSample, reported: TextSample) -> List<Drift> 
 
   compare(baseline, reported)
 }
+
+pub data ListSample { fans: List<Int> }
+ListSample is Settings { fans as :within(100) }
+
+pub fn compare_lists(baseline: ListSample, reported: ListSample) -> List<Drift> {
+  claim every i: Size {
+    names(result, [:field("fans"), :index(i)])
+      == match (baseline.fans.get(i), reported.fans.get(i)) {
+        (some(a), some(b)) => a - b > 100 or b - a > 100
+        (none, none) => false
+        else => true
+      }
+  }
+
+  compare(baseline, reported)
+}

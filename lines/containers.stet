@@ -57,6 +57,13 @@ fn key_step(key: any Settings, edit seen: Map<Text, Int>) -> Step {
 }
 
 fn list_value(items: [any Settings], tolerance: Tolerance) -> Value {
+  // Every item is there, at its own position, and nothing else is.
+  claim result is :group(:list, listed)
+    and (every i in 0..items.size {
+      listed.get(:index(i)) is some(part) and identical(part, to_part(items[i], tolerance))
+    })
+    and (every step, _ in listed { step is :index(i) and i < items.size })
+
   var parts = Map<Step, Part>()
   for index, item in items { parts[:index(index)] = to_part(item, tolerance) }
   :group(:list, parts)

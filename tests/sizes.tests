@@ -1,0 +1,49 @@
+// Generated values are small, so these check that nothing stops short in a large record.
+
+import tolerance { Settings, compare }
+
+data Holder<T> { held: T }
+
+fn paths<T: Settings + Copy>(a: T, b: T) -> List<Text> {
+  compare(Holder<T> { held: a }, Holder<T> { held: b }).map(drift => drift.path())
+}
+
+// This is more than a u16 can count.
+const size = 70_000
+
+fn numbers() -> List<Int> { List.filled_by(size, i => i) }
+
+test "the last item of a long list, slice or array is compared" {
+  var changed = numbers()
+  changed[size - 1] = 0
+  expect paths(numbers(), changed) == ["held[69999]"]
+  expect paths<[Int]>(numbers(), changed[..size - 1]) == ["held[69999]"]
+
+  var array: [u8; 1000] = [0; 1000]
+  array[999] = 1
+  expect paths<[u8; 1000]>([0; 1000], array) == ["held[999]"]
+}
+
+test "the last entry of a large Map or Set is compared" {
+  baseline = Map.of(numbers(), n => (n, 0))
+  expect paths(baseline, Map.of(numbers(), n => (n, n / (size - 1)))) == ["held[69999]"]
+  expect paths(Set.of(numbers()), Set.of(numbers()[..size - 1])) == ["held[69999]"]
+}
+
+test "a report has every drift, however many there are" {
+  every_path = numbers().map(i => "held[{i}]")
+  expect paths(numbers(), numbers().map(n => n + 1)) == every_path
+  expect paths(List<Int>(), numbers()) == every_path
+}
+
+data Menu { value: Int, children: List<Menu> = [] }
+
+fn nested(depth: Int, value: Int) -> Menu {
+  var menu = Menu { value }
+  for _ in 0..depth { menu = Menu { value: 0, children: [menu] } }
+  menu
+}
+
+test "a drift is found however deep it is" {
+  expect paths(nested(300, 1), nested(300, 2)) == ["held" + ".children[0]".repeat(300) + ".value"]
+}
