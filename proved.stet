@@ -165,3 +165,24 @@ pub fn compare_lists(baseline: ListSample, reported: ListSample) -> List<Drift> 
 
   compare(baseline, reported)
 }
+
+pub type Speed = off | ramp(from: Int, to: Int)
+Speed is Settings { ramp as :within(50) }
+
+pub data VariantSample { speed: Speed }
+
+pub fn compare_variants(baseline: VariantSample, reported: VariantSample) -> List<Drift> {
+  spec from = [Step.field("speed"), :case_field("ramp", "from")]
+  spec to = [Step.field("speed"), :case_field("ramp", "to")]
+
+  claim if (baseline.speed is :off) != (reported.speed is :off) { names(result, [:field("speed")]) }
+  claim if baseline.speed is :ramp(a, _) and reported.speed is :ramp(b, _) {
+    if a - b <= 50 and b - a <= 50 { not names(result, from) } else { flags(result, from) }
+  }
+
+  claim if baseline.speed is :ramp(_, a) and reported.speed is :ramp(_, b) {
+    if a - b <= 50 and b - a <= 50 { not names(result, to) } else { flags(result, to) }
+  }
+
+  compare(baseline, reported)
+}

@@ -1,5 +1,5 @@
-// Checks whole reports against a comparison that's written out by hand for one record type. It
-// names the type's fields itself, so it also checks that each reported path is one of those.
+// Checks whole reports against a comparison that's written out by hand for two record types. It
+// names the types' fields itself, so it also checks that each reported path is one of those.
 
 import tolerance { Settings, compare }
 
@@ -69,6 +69,61 @@ test "the report has just the paths that the model finds, in its order" (a: Unit
 test "swapping the records swaps each drift's values" (a: Unit, b: Unit) {
   expect compare(a, b).map(drift => (drift.steps, drift.baseline, drift.reported, drift.tolerance))
     == compare(b, a).map(drift => (drift.steps, drift.reported, drift.baseline, drift.tolerance))
+}
+
+type Curve = flat | step(Level) | ramp(from: Level, to: Level)
+Curve is Settings { ramp as :within(1) }
+
+data Board {
+  serial: Level,
+  curve: Curve,
+  span: (Level, Level),
+  gains: [Level; 2],
+  limits: Map<Word, Level>,
+  tags: Set<Word>,
+  radio: Box<Radio>,
+}
+
+Board is Settings {
+  skip serial
+  span as :within(1), gains as :within(2), limits as :within(3), radio as :exact
+}
+
+fn beyond(margin: Int, path: Text, a: Int, b: Int) -> List<Text> {
+  if (a - b).abs() > margin { [path] } else { [] }
+}
+
+fn curve_paths(a: Curve, b: Curve) -> List<Text> {
+  match (a, b) {
+    (:flat, :flat) => []
+    (:step(x), :step(y)) => beyond(0, "curve.step.0", x, y)
+    (:ramp(from, to), :ramp(other_from, other_to)) =>
+      beyond(1, "curve.ramp.from", from, other_from) + beyond(1, "curve.ramp.to", to, other_to)
+    else => ["curve"]
+  }
+}
+
+fn board_paths(a: Board, b: Board) -> List<Text> {
+  var paths = curve_paths(a.curve, b.curve)
+  paths += beyond(1, "span.0", a.span.0, b.span.0) + beyond(1, "span.1", a.span.1, b.span.1)
+  for i in 0..2 { paths += beyond(2, "gains[{i}]", a.gains[i], b.gains[i]) }
+  for key, x in a.limits {
+    is_fine = b.limits.get(key) is some(y) and (x - y).abs() <= 3
+    if not is_fine { paths.push("limits[\"{key}\"]") }
+  }
+
+  for key, _ in b.limits {
+    if not a.limits.has(key) { paths.push("limits[\"{key}\"]") }
+  }
+
+  lost = a.tags.keys().filter(tag => not b.tags.has(tag))
+  gained = b.tags.keys().filter(tag => not a.tags.has(tag))
+  for tag in lost + gained { paths.push("tags[\"{tag}\"]") }
+  paths + radio_paths("radio", a.radio.value, b.radio.value)
+}
+
+test "variants, tuples, arrays, Maps and Sets drift where the model says" (a: Board, b: Board) {
+  expect compare(a, b).map(drift => drift.path()) == board_paths(a, b)
 }
 
 type Mode = idle | gain(F32) | nested(List<Mode>)

@@ -25,6 +25,30 @@ test "the values of one case are held to that case's tolerance" {
     == ["speed.ramp.to: baseline 2, reported 3 (exact)"]
 }
 
+type Band = range(low: Int, middle: Int, high: Int) | named(Text, Text) | tuned(Fan)
+Band is Settings { range as :within(5), named as :spellings(["2g", "2.4"]) }
+data Antenna { band: Band }
+
+fn band_lines(a: Band, b: Band) -> List<Text> { lines(Antenna { band: a }, Antenna { band: b }) }
+
+test "a case gives its tolerance to each of its parts" {
+  expect band_lines(:range(0, 10, 20), :range(5, 15, 25)).is_empty()
+  expect band_lines(:range(0, 10, 20), :range(6, 16, 26)) == [
+    "band.range.low: baseline 0, reported 6 (±5)",
+    "band.range.middle: baseline 10, reported 16 (±5)",
+    "band.range.high: baseline 20, reported 26 (±5)",
+  ]
+  expect band_lines(:named("2g", "2g"), :named("2.4", "2.4")).is_empty()
+  expect band_lines(:named("2g", "2g"), :named("2g", "5g"))
+    == [`band.named.1: baseline "2g", reported "5g" (spellings "2g", "2.4")`]
+}
+
+test "a record inside a case keeps its own tolerances" {
+  expect band_lines(:tuned(Fan { speed: :fixed(0) }), :tuned(Fan { speed: :fixed(50) })).is_empty()
+  expect band_lines(:tuned(Fan { speed: :fixed(0) }), :tuned(Fan { speed: :fixed(51) }))
+    == ["band.tuned.0.speed.fixed.0: baseline 0, reported 51 (±50)"]
+}
+
 data Curve { span: (Int, Int), points: [u8; 2], rest: [Int] }
 Curve is Settings { span as :within(1), points as :within(2), rest as :within(3) }
 
