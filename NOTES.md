@@ -24,6 +24,6 @@
   float gets no such allowance. NaN matches only NaN, and 0.0 matches -0.0.
 - A Duration or a Moment can't have a margin, since "whole units" wouldn't say which unit.
 - Declaring a nested record `:exact` doesn't override its own fields' tolerances.
-- A `FromText` type is one text when it's a field, so its own fields can't declare tolerances.
+- A `FromText` record is one text when it's a field, so its own fields can't declare tolerances.
 - The order of a Map or a Set doesn't matter, and their keys and members have to match exactly. Keys
   that differ only in a skipped field are paired in order, and the second's path ends in `#2`.

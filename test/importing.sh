@@ -64,3 +64,35 @@ data Unit { mode: Mode }' 'mode: :y' "$spellings"
 refuses 'type Mode = x | y(Int)
 Mode is Settings { x as :within(2) }
 data Unit { mode: Mode }' 'mode: :x' "$margin"
+
+# A field of the type $2, with the value $3, can't have the tolerance $1. Any import goes in $4.
+refuses_field() {
+  case $1 in :within*) message=$margin ;; *) message=$spellings ;; esac
+  refuses "$4
+data Unit { x: $2 }
+Unit is Settings { x as $1 }" "x: $3" "$message"
+}
+
+for tolerance in ':within(2)' ':spellings(["1"])'; do
+  refuses_field "$tolerance" 'Bool' 'true'
+  refuses_field "$tolerance" 'Moment' 'Moment.epoch()'
+  refuses_field "$tolerance" 'Set<Int>' 'Set()'
+  refuses_field "$tolerance" 'Set<Text>' 'Set()'
+  refuses_field "$tolerance" 'Mode' ':on(1)' 'type Mode = on(Int) | off'
+done
+
+refuses_field ':within(2)' 'addr.Addr?' 'none' 'import addr'
+refuses_field ':within(2)' 'time.Date?' 'none' 'import time'
+refuses_field ':within(2)' 'Char' "'a'"
+refuses_field ':within(2)' 'Map<Int, Text>' 'Map()'
+refuses_field ':within(2)' '[Text; 1]' '[""]'
+refuses_field ':within(2)' 'Box<Text>?' 'none'
+refuses_field ':spellings(["1"])' 'F64' '1.0'
+refuses_field ':spellings(["1"])' 'F32' '1.0'
+refuses_field ':spellings(["1"])' 'Volts' '1.0' 'type Volts = Decimal(1)'
+refuses_field ':spellings(["1"])' 'Map<Text, Int>' 'Map()'
+
+# A case's tolerance has to fit its later parts too.
+refuses 'type Mode = x(Int, Text) | y
+Mode is Settings { x as :within(2) }
+data Unit { mode: Mode }' 'mode: :y' "$margin"

@@ -110,3 +110,34 @@ test "addresses and dates are compared as their text" {
     `ends: baseline "2027-01-07", reported "2027-02-08" (exact)`,
   ]
 }
+
+data Resolver { server: addr.Addr }
+Resolver is Settings { server as :spellings(["1.1.1.1", "1.0.0.1"]) }
+
+fn resolver(server: Str) -> Resolver {
+  Resolver { server: addr.Addr.read(server) else panic("not an address") }
+}
+
+test "an address can have spellings" {
+  expect lines(resolver("1.1.1.1"), resolver("1.0.0.1")).is_empty()
+  expect lines(resolver("1.1.1.1"), resolver("1.1.1.2"))
+    == [`server: baseline "1.1.1.1", reported "1.1.1.2" (spellings "1.1.1.1", "1.0.0.1")`]
+}
+
+type Port = distinct u16
+
+Port is Shown {
+  fn text(self) -> Text { "port {u16(self)}" }
+}
+
+Port is FromText {
+  fn read(text: Str) -> Port? { Port(try u16.of(try text.trim_prefix("port ").to_int())) }
+}
+
+data Listener { port: Port }
+Listener is Settings { port as :within(1) }
+
+test "a distinct number stays a number, even if it's FromText" {
+  expect lines(Listener { port: Port(80) }, Listener { port: Port(82) })
+    == ["port: baseline 80, reported 82 (±1)"]
+}
