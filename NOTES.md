@@ -19,6 +19,7 @@
 - An optional record or list that only one side has is one drift, at that field. So is a variant
   whose case changed.
 - A present optional that holds none doesn't match an absent one.
+- A variant's case that's named `absent` or `missing` prints with a colon before it.
 - Spellings are compared byte for byte, with no trimming or folding of case.
 - A float's margin allows for rounding in the last digit, so 1.2 and 2.2 are within ±1. An exact
   float gets no such allowance. NaN matches only NaN, and 0.0 matches -0.0.

@@ -80,8 +80,13 @@ fn group_text(shape: Shape, parts: Map<Step, Part>) -> Text {
   match shape {
     :record | :map | :set => "\{{inside}}"
     :list => "[{inside}]"
-    :case(name) => if parts.is_empty() { name } else { "{name}({inside})" }
+    :case(name) => if parts.is_empty() { case_text(name) } else { "{name}({inside})" }
   }
+}
+
+// Keys are matched by how they print, so a case mustn't print as an absent or a missing value does.
+fn case_text(name: Text) -> Text {
+  if name is "absent" | "missing" { ":{name}" } else { name }
 }
 
 // Writes a path as code would, as in `radios[1].power`.

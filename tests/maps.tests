@@ -36,6 +36,60 @@ test "an absent Map or Set doesn't match an empty one" {
   ]
 }
 
+data Keyed<K: Key> { values: Map<K, Int>, members: Set<K> }
+
+fn keyed<K: Key + Copy>(keys: [K]) -> Keyed<K> {
+  Keyed<K> { values: Map.of(keys, key => (key, 1)), members: Set.of(keys) }
+}
+
+// A key that changes is lost and gained, in both the Map and the Set.
+fn expect_exact_keys<K: Settings + Key + Copy>(a: K, b: K) {
+  expect compare(keyed<K>([a]), keyed<K>([b])).size == if a == b { 0 } else { 4 }
+}
+
+test "keys and members that are nearly the same are told apart" {
+  texts: List<Text> = ["cpu", "CPU", "cpu ", "cpu #2", `"cpu"`, "", " ", "\n", `\n`, "absent"]
+  for a in texts {
+    for b in texts {
+      expect_exact_keys(a, b)
+      expect_exact_keys<Text?>(none, b)
+    }
+  }
+
+  expect_exact_keys<(Text, Text)>((`a", 1: "b`, "c"), ("a", `b", 1: "c`))
+  expect_exact_keys<Text>("a".repeat(1000) + "1", "a".repeat(1000) + "2")
+}
+
+test "a key keeps its spelling in a path" {
+  expect lines(limits([("CPU", 80)]), limits([("cpu", 80)])) == [
+    `limits["CPU"]: baseline 80, reported missing (±2)`,
+    `limits["cpu"]: baseline missing, reported 80 (±2)`,
+  ]
+}
+
+type Link = absent | missing | up
+
+test "a case that's named absent isn't taken for an absent key" {
+  links: List<Link?> = [none, Link.absent, Link.missing, Link.up]
+  expect_exact_keys(each(links), each(links))
+}
+
+type Cents = Decimal(2)
+
+type Name =
+  | number(i128)
+  | amount(Cents)
+  | text(Text?)
+  | letter(Char)
+  | link(Link??)
+  | time(Duration, Moment)
+  | path(List<Text>, Bool)
+
+test "keys of any kind match only when they're equal" (a: Name, b: Name) {
+  expect_exact_keys(a, b)
+  expect_exact_keys(a, a)
+}
+
 data Slot { bank: Int, serial: Int = 0 }
 Slot is Settings { skip serial }
 data Rack { loads: Map<Slot, Int> }

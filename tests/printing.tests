@@ -26,6 +26,18 @@ test "a drift prints as one line, with its path, both values and its tolerance" 
   ]
 }
 
+type Link = absent | missing
+data Uplink { links: List<Link?> }
+
+test "a case doesn't print as a value that isn't there" {
+  expect compare(Uplink { links: [none] }, Uplink { links: [Link.absent, Link.missing] })
+      .map(drift => "{drift}")
+    == [
+      "links[0]: baseline absent, reported :absent (exact)",
+      "links[1]: baseline missing, reported :missing (exact)",
+    ]
+}
+
 type Milli = Decimal(3)
 
 test "a Decimal prints as it would by itself" (amount: Milli) {
