@@ -21,8 +21,10 @@
 - A present optional that holds none doesn't match an absent one.
 - A variant's case that's named `absent` or `missing` prints with a colon before it.
 - Spellings are compared byte for byte, with no trimming or folding of case.
-- A float's margin allows for rounding in the last digit, so 1.2 and 2.2 are within ±1. An exact
-  float gets no such allowance. NaN matches only NaN, and 0.0 matches -0.0.
+- A float's margin allows for rounding in the last digit, so 1.2 and 2.2 are within ±1. The
+  number that's further from zero may be past the margin by half a step to the next float, unless
+  it's a whole number. An exact float gets no such allowance.
+- NaN matches only NaN, and 0.0 matches -0.0.
 - A Duration or a Moment can't have a margin, since "whole units" wouldn't say which unit.
 - Declaring a nested record `:exact` doesn't override its own fields' tolerances.
 - A `FromText` record is one text when it's a field, so its own fields can't declare tolerances.

@@ -1,5 +1,6 @@
 // Decides whether one reported value is close enough to its baseline.
 
+import ./floats
 import ./values { Tolerance, Value }
 
 // What it means to match, in the words of SPEC.md. Its arithmetic is exact. For floats it only
@@ -9,8 +10,8 @@ pub spec fn is_match(baseline: Value, reported: Value, tolerance: Tolerance) -> 
     (:integer(a), :integer(b), :within(margin)) => a - margin <= b <= a + margin
     (:decimal(a, places), :decimal(b, other_places), :within(margin)) if places == other_places =>
       a - margin * 10.power(places) <= b <= a + margin * 10.power(places)
-    (:float(a), :float(b), :within(margin)) => are_floats_within(a, b, margin)
-    (:float(a), :float(b), _) => are_floats_within(a, b, 0)
+    (:float(a), :float(b), :within(margin)) => floats.are_within(a, b, margin)
+    (:float(a), :float(b), _) => floats.are_within(a, b, 0)
     (:text(a), :text(b), :spellings(accepted)) => a == b or (accepted.has(a) and accepted.has(b))
     else => baseline == reported
   }
@@ -25,7 +26,7 @@ pub fn matches(baseline: Value, reported: Value, tolerance: Tolerance) -> Bool {
     :decimal(a, places) => reported is :decimal(b, other_places)
       and places == other_places
       and is_within(a, b, i128(margin) * 10.pow(places))
-    :float(a) => reported is :float(b) and are_floats_within(a, b, margin)
+    :float(a) => reported is :float(b) and floats.are_within(a, b, margin)
     :text(a) => reported is :text(b) and (a == b or are_both_accepted(a, b, tolerance))
     else => baseline == reported
   }
@@ -38,14 +39,4 @@ fn are_both_accepted(a: Text, b: Text, tolerance: Tolerance) -> Bool {
 fn is_within(a: i128, b: i128, margin: i128) -> Bool {
   // A gap that doesn't fit in an i128 is wider than any margin.
   max(a, b).checked_sub(min(a, b)) is some(gap) and gap <= margin
-}
-
-fn are_floats_within(a: F64, b: F64, margin: u64) -> Bool {
-  // A NaN has to match a NaN, or a record that held one would drift from itself.
-  if a == b or (a.is_nan() and b.is_nan()) { return true }
-  if margin == 0 or not a.is_finite() or not b.is_finite() { return false }
-
-  // As floats, 2.2 - 1.2 is a little over 1. So allow for each number's rounding, and no more.
-  rounding = a.abs() * F64.epsilon() + b.abs() * F64.epsilon()
-  (a - b).abs() - F64(margin) <= rounding
 }

@@ -3,6 +3,8 @@ import tolerance { Settings, compare }
 data Exact<T> { value: T }
 data Loose<T> { value: T }
 Loose<T: Settings> is Settings { value as :within(1) }
+data Wide<T> { value: T }
+Wide<T: Settings> is Settings { value as :within(128) }
 
 fn is_same<T: Settings + Copy>(a: T, b: T) -> Bool {
   compare(Exact<T> { value: a }, Exact<T> { value: b }).is_empty()
@@ -10,6 +12,10 @@ fn is_same<T: Settings + Copy>(a: T, b: T) -> Bool {
 
 fn is_close<T: Settings + Copy>(a: T, b: T) -> Bool {
   compare(Loose<T> { value: a }, Loose<T> { value: b }).is_empty()
+}
+
+fn is_near<T: Settings + Copy>(a: T, b: T) -> Bool {
+  compare(Wide<T> { value: a }, Wide<T> { value: b }).is_empty()
 }
 
 test "integers of every width keep their margin at the ends of their range" {
@@ -42,6 +48,29 @@ test "floats that are written a margin apart are within it" {
     expect not is_close(low, beyond) and not is_close(beyond, low)
     expect not is_close(F32(low), F32(beyond))
   }
+}
+
+test "a float's margin can be wider than 1" {
+  for tenths in -2000..2000 {
+    low = F64(tenths) / 10.0
+    (edge, beyond) = (F64(tenths + 1280) / 10.0, F64(tenths + 1281) / 10.0)
+    expect is_near(low, edge) and is_near(edge, low) and is_near(low, low + 2.0)
+    expect not is_near(low, beyond) and not is_near(beyond, low)
+    expect is_near(F32(low), F32(edge)) and not is_near(F32(low), F32(beyond))
+  }
+}
+
+test "floats that are whole numbers get no allowance for rounding" {
+  expect is_close(4000000000000000.0, 4000000000000001.0)
+  expect not is_close(4000000000000000.0, 4000000000000002.0)
+  expect not is_close(9007199254740992.0, 9007199254740994.0)
+  expect not is_close(1e300, (1e300).nextafter(0.0))
+}
+
+test "the next float past a margin is a drift" {
+  expect not is_close(1.2, (2.2).nextafter(3.0))
+  expect not is_close(0.0, (1.0).nextafter(2.0))
+  expect not is_close(4000000000000000.0, 4000000000000001.5)
 }
 
 test "a float's margin isn't noticeably wider than it's declared" {
