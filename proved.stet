@@ -86,6 +86,7 @@ pub proof fn exact_allows_no_change(baseline: Part, reported: Part, steps: List<
   claim if expected.tolerance is :exact
       and expected.value is not :group(_, _)
       and expected.value is not :float(_)
+      and expected.value is not :float32(_)
       and expected.value != found.value {
     flags(drifts_between(baseline, reported), steps)
   }

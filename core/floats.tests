@@ -38,8 +38,25 @@ test "floats near the edge of a margin match as exact arithmetic says" (seed: u6
     for _ in 0..3 { b = b.nextafter(-F64.infinity()) }
     for _ in 0..7 {
       expected = model(a, b, margin, (x, toward) => x.nextafter(toward))
-      expect are_within(a, b, margin) == expected and are_within(b, a, margin) == expected
+      expect are_within(a, b, margin, f64_epsilon) == expected
+      expect are_within(b, a, margin, f64_epsilon) == expected
       b = b.nextafter(F64.infinity())
+    }
+  }
+}
+
+test "F32s near the edge of a margin are allowed an F32's rounding" (seed: u64) {
+  var rng = random.new(seed)
+  for _ in 0..20 {
+    a = F32(sample(edit rng))
+    margin = sample_margin(edit rng)
+    var b = F32(F64(a) + F64(margin))
+    for _ in 0..3 { b = b.nextafter(-F32.infinity()) }
+    for _ in 0..7 {
+      expected = model(a, b, margin, (x, toward) => F32(x).nextafter(F32(toward)))
+      expect are_within(a, b, margin, f32_epsilon) == expected
+      expect are_within(b, a, margin, f32_epsilon) == expected
+      b = b.nextafter(F32.infinity())
     }
   }
 }
@@ -48,5 +65,5 @@ test "any finite floats match as exact arithmetic says" (a: F64, b: F64, margin:
   if not a.is_finite() or not b.is_finite() { return }
 
   expected = if margin == 0 { a == b } else { model(a, b, margin, (x, to) => x.nextafter(to)) }
-  expect are_within(a, b, margin) == expected
+  expect are_within(a, b, margin, f64_epsilon) == expected
 }

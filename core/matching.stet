@@ -1,6 +1,6 @@
 // Decides whether one reported value is close enough to its baseline.
 
-import ./floats
+import ./floats { f32_epsilon, f64_epsilon }
 import ./values { Tolerance, Value }
 
 // What it means to match, in the words of SPEC.md. Its arithmetic is exact. For floats it only
@@ -10,8 +10,10 @@ pub spec fn is_match(baseline: Value, reported: Value, tolerance: Tolerance) -> 
     (:integer(a), :integer(b), :within(margin)) => a - margin <= b <= a + margin
     (:decimal(a, places), :decimal(b, other_places), :within(margin)) if places == other_places =>
       a - margin * 10.power(places) <= b <= a + margin * 10.power(places)
-    (:float(a), :float(b), :within(margin)) => floats.are_within(a, b, margin)
-    (:float(a), :float(b), _) => floats.are_within(a, b, 0)
+    (:float(a), :float(b), :within(margin)) => floats.are_within(a, b, margin, f64_epsilon)
+    (:float(a), :float(b), _) => floats.are_within(a, b, 0, f64_epsilon)
+    (:float32(a), :float32(b), :within(margin)) => floats.are_within(a, b, margin, f32_epsilon)
+    (:float32(a), :float32(b), _) => floats.are_within(a, b, 0, f32_epsilon)
     (:text(a), :text(b), :spellings(accepted)) => a == b or (accepted.has(a) and accepted.has(b))
     else => baseline == reported
   }
@@ -26,7 +28,8 @@ pub fn matches(baseline: Value, reported: Value, tolerance: Tolerance) -> Bool {
     :decimal(a, places) => reported is :decimal(b, other_places)
       and places == other_places
       and is_within(a, b, i128(margin) * 10.pow(places))
-    :float(a) => reported is :float(b) and floats.are_within(a, b, margin)
+    :float(a) => reported is :float(b) and floats.are_within(a, b, margin, f64_epsilon)
+    :float32(a) => reported is :float32(b) and floats.are_within(a, b, margin, f32_epsilon)
     :text(a) => reported is :text(b) and (a == b or are_both_accepted(a, b, tolerance))
     else => baseline == reported
   }

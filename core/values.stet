@@ -13,6 +13,7 @@ pub type Value =
   | integer(i128)
   | decimal(units: Int, places: Places)  // 1.50 is 150 units with 2 places.
   | float(F64)
+  | float32(F32)  // It isn't widened, since a margin has to allow for an F32's coarser rounding.
   | text(Text)
   | flag(Bool)
   | duration(Duration)
@@ -49,6 +50,7 @@ Value is Shown {
       :integer(n) => "{n}"
       :decimal(units, places) => decimal_text(units, places)
       :float(x) => "{x}"
+      :float32(x) => "{x}"
       :text(text) => json.quote(text)
       :flag(is_set) => "{is_set}"
       :duration(duration) => "{duration}"

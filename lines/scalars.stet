@@ -54,11 +54,7 @@ F64 is Settings {
 
 F32 is Settings {
   contents = :numbers
-  fn to_value(self, _tolerance: Tolerance) -> Value {
-    // Going by its text keeps 0.1 as 0.1, where widening it would give 0.10000000149011612.
-    if not @is_finite() { return :float(F64(self)) }
-    :float("{self}".to_float() else panic("a finite float prints as a number"))
-  }
+  fn to_value(self, _tolerance: Tolerance) -> Value { :float32(self) }
 }
 
 Text is Settings {

@@ -49,6 +49,7 @@ fn printed(value: Value) -> Text { "{value}" }
 expect printed(:decimal(Int.min_value(), 18)) == "-9.223372036854775808"
 expect printed(:decimal(-5, 0)) == "-5"
 expect printed(:holds_absent(2)) == "some(some(absent))"
+expect printed(:float32(0.1)) == "0.1"
 expect printed(:float(0.25)) == "0.25" and printed(:flag(true)) == "true"
 
 test "times print down to the microsecond" {

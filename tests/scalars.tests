@@ -67,8 +67,18 @@ test "floats that are whole numbers get no allowance for rounding" {
   expect not is_close(1e300, (1e300).nextafter(0.0))
 }
 
+test "an F32 is compared as it's held, and not as it prints" {
+  // These print as 63.003906 and 64.00391.
+  expect is_close<F32>(63.00390625, 64.00390625)
+
+  // These print as 1073741800, 1073742000 and 1073742100.
+  expect is_near<F32>(1073741824.0, 1073741952.0) and not is_near<F32>(1073741824.0, 1073742080.0)
+  expect not is_close<F32>(16777216.0, 16777218.0)
+}
+
 test "the next float past a margin is a drift" {
   expect not is_close(1.2, (2.2).nextafter(3.0))
+  expect not is_close(F32(1.2), F32(2.2).nextafter(3.0))
   expect not is_close(0.0, (1.0).nextafter(2.0))
   expect not is_close(4000000000000000.0, 4000000000000001.5)
 }
