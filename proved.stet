@@ -60,6 +60,37 @@ pub proof fn a_decimal_margin_is_in_whole_units(baseline: Part, reported: Part, 
   reports_what_drifted(baseline, reported, steps)
 }
 
+// These two leave out a gap that's within rounding of the margin.
+spec fn is_clearly_within(a: F64, b: F64, margin: u64) -> Bool {
+  a.is_finite() and b.is_finite() and (a - b).abs() < F64(margin)
+}
+
+spec fn is_clearly_beyond(a: F64, b: F64, margin: u64, epsilon: F64) -> Bool {
+  a != b and (a - b).abs() - F64(margin) > max(a.abs(), b.abs()) * epsilon
+}
+
+pub proof fn a_float_margin_decides(baseline: Part, reported: Part, steps: List<Step>) {
+  spec expected = part_at(baseline, steps)
+  spec found = part_at(reported, steps)
+  spec report = drifts_between(baseline, reported)
+
+  claim if expected.value is :float(a)
+      and found.value is :float(b)
+      and expected.tolerance is :within(margin) {
+    (not is_clearly_within(a, b, margin) or not names(report, steps))
+      and (not is_clearly_beyond(a, b, margin, F64.epsilon()) or flags(report, steps))
+  }
+
+  claim if expected.value is :float32(a)
+      and found.value is :float32(b)
+      and expected.tolerance is :within(margin) {
+    (not is_clearly_within(a, b, margin) or not names(report, steps))
+      and (not is_clearly_beyond(a, b, margin, F32.epsilon()) or flags(report, steps))
+  }
+
+  reports_what_drifted(baseline, reported, steps)
+}
+
 pub proof fn spellings_decide(baseline: Part, reported: Part, steps: List<Step>) {
   spec expected = part_at(baseline, steps)
   spec found = part_at(reported, steps)
@@ -78,7 +109,7 @@ pub proof fn spellings_decide(baseline: Part, reported: Part, steps: List<Step>)
   reports_what_drifted(baseline, reported, steps)
 }
 
-// Floats are left out, since a NaN matches a NaN though the two aren't equal.
+// Floats have their own law below, since a NaN matches a NaN though the two aren't equal.
 pub proof fn exact_allows_no_change(baseline: Part, reported: Part, steps: List<Step>) {
   spec expected = part_at(baseline, steps)
   spec found = part_at(reported, steps)
@@ -89,6 +120,25 @@ pub proof fn exact_allows_no_change(baseline: Part, reported: Part, steps: List<
       and expected.value is not :float32(_)
       and expected.value != found.value {
     flags(drifts_between(baseline, reported), steps)
+  }
+
+  reports_what_drifted(baseline, reported, steps)
+}
+
+spec fn float_in(part: Part) -> F64? {
+  match part.value {
+    :float(x) => x
+    :float32(x) => F64(x)
+    else => none
+  }
+}
+
+pub proof fn an_exact_float_allows_no_change(baseline: Part, reported: Part, steps: List<Step>) {
+  spec expected = part_at(baseline, steps)
+
+  claim if expected.tolerance is :exact and float_in(expected) is some(a) {
+    (float_in(part_at(reported, steps)) is some(b) and (a == b or (a.is_nan() and b.is_nan())))
+      or flags(drifts_between(baseline, reported), steps)
   }
 
   reports_what_drifted(baseline, reported, steps)
