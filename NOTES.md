@@ -12,7 +12,7 @@
 1. A field that stays within its declared tolerance is never reported.
 2. A field that strays beyond its tolerance is always reported, with both values and that tolerance.
 3. An absent optional field never matches one that's present but empty, in either direction.
-4. A record compared with itself gives an empty report.
+4. A record compared with itself, or with one that has the same values, gives an empty report.
 5. Every reported path names a field that exists in the record's type.
 
 ## Other rules
@@ -28,5 +28,6 @@
 - A Duration or a Moment can't have a margin, since "whole units" wouldn't say which unit.
 - Declaring a nested record `:exact` doesn't override its own fields' tolerances.
 - A `FromText` record is one text when it's a field, so its own fields can't declare tolerances.
-- The order of a Map or a Set doesn't matter, and their keys and members have to match exactly. Keys
-  that differ only in a skipped field are paired in order, and the second's path ends in `#2`.
+- The order of a Map or a Set doesn't matter, and their keys and members have to match exactly.
+- Keys that differ only in a skipped field are paired in the way that gives the fewest drifts, and
+  in order if no other way gives fewer. The path of the baseline's second such key ends in `#2`.

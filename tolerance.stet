@@ -9,6 +9,7 @@ must be proved
 
 import type_parts { Array, Optional, Place, Refused, Slice }
 import ./core/drifts
+import ./core/pairing
 import ./core/values
 
 pub type Tolerance = values.Tolerance
@@ -22,14 +23,14 @@ pub type Part = values.Part
 // Returns each field of `reported` that has strayed from `baseline` by more than its tolerance, in
 // the order that the fields are declared.
 pub fn compare<R: record of Settings>(baseline: R, reported: R) -> List<Drift> {
-  claim every drift in result {
-    drifts.is_real(drift, snapshot(baseline), snapshot(reported))
-  }
+  spec found = pairing.paired(snapshot(baseline), snapshot(reported))
 
-  claim drifts.is_complete(result, snapshot(baseline), snapshot(reported))
+  claim every drift in result { drifts.is_real(drift, snapshot(baseline), found) }
+  claim drifts.is_complete(result, snapshot(baseline), found)
+  claim pairing.is_right_elsewhere(result, snapshot(baseline), snapshot(reported))
   claim if identical(baseline, reported) { result.is_empty() }
 
-  drifts.drifts_between(snapshot(baseline), snapshot(reported))
+  pairing.drifts_once_paired(snapshot(baseline), snapshot(reported))
 }
 
 // A type that can be compared. Its line declares its fields' tolerances, as in

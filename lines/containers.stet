@@ -53,7 +53,7 @@ fn key_step(key: any Settings, edit seen: Map<Text, Int>) -> Step {
   text = "{key.to_value(:exact)}"
   edit count = seen.get_or_insert(text, 0)
   count += 1
-  :key(if count == 1 { text } else { "{text} #{count}" })
+  pairing.numbered_key(text, count)
 }
 
 fn list_value(items: [any Settings], tolerance: Tolerance) -> Value {

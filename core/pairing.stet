@@ -1,0 +1,163 @@
+// Keys that differ only in a skipped field print alike, so a Map's tree numbers them as they come.
+// This renumbers the reported ones, so that each meets the baseline's entry that it's most like.
+
+import graph
+import ./drifts { Drift, covers, drifts_between, has_drifted, is_complete, is_real, part_at }
+import ./values { Part, Step }
+
+// The step to the entry that's `number`th, from 1, of those whose keys print as `text`.
+pub fn numbered_key(text: Str, number: Int) -> Step {
+  :key(if number == 1 { text } else { "{text} #{number}" })
+}
+
+// Pairs the lookalike keys, and then lists the drifts.
+pub fn drifts_once_paired(baseline: Part, take reported: Part) -> List<Drift> {
+  claim every drift in result { is_real(drift, baseline, paired(baseline, reported)) }
+  claim is_complete(result, baseline, paired(baseline, reported))
+  claim is_right_elsewhere(result, baseline, reported)
+  claim if identical(baseline, reported) { result.is_empty() }
+
+  drifts_between(baseline, paired(baseline, reported))
+}
+
+// Outside the Maps that have lookalike keys, the report is just what it would be with no pairing.
+pub spec fn is_right_elsewhere(report: [Drift], baseline: Part, reported: Part) -> Bool {
+  (every drift in report {
+    if avoids_lookalikes(baseline, reported, drift.steps) { is_real(drift, baseline, reported) }
+  })
+    and every steps: List<Step> {
+      if avoids_lookalikes(baseline, reported, steps)
+          and has_drifted(part_at(baseline, steps), part_at(reported, steps)) {
+        covers(report, steps)
+      }
+    }
+}
+
+// The path doesn't go through a Map that has lookalike keys on either side.
+spec fn avoids_lookalikes(baseline: Part, reported: Part, steps: [Step]) -> Bool {
+  if steps.is_empty() { return true }
+  not is_numbered(baseline)
+    and not is_numbered(reported)
+    and avoids_lookalikes(inner(baseline, steps[0]), inner(reported, steps[0]), steps[1..])
+}
+
+spec fn is_numbered(part: Part) -> Bool {
+  part.value is :group(:map, entries)
+    and any step, _ in entries { step is :key(key) and key.ends_with(" #2") }
+}
+
+// Pairing may only change a group that's compared part by part, and it's still one afterward.
+spec fn is_kept(baseline: Part, before: Part, after: Part) -> Bool {
+  identical(before, after) or (are_alike(baseline, before) and are_alike(baseline, after))
+}
+
+spec fn are_alike(a: Part, b: Part) -> Bool {
+  a.value is :group(shape, _) and b.value is :group(other, _) and shape == other
+}
+
+spec fn keeps_the_rest(baseline: Part, before: Part, after: Part) -> Bool {
+  every steps: List<Step> {
+    if avoids_lookalikes(baseline, before, steps) {
+      is_kept(part_at(baseline, steps), part_at(before, steps), part_at(after, steps))
+    }
+  }
+}
+
+spec fn inner(part: Part, step: Step) -> Part {
+  if part.value is :group(_, parts) and parts.get(step) is some(found) { return found }
+  Part { value: :missing, tolerance: :exact }
+}
+
+// Returns `reported`, with its lookalike keys renumbered to give the fewest drifts from `baseline`.
+pub fn paired(baseline: Part, take reported: Part) -> Part {
+  claim keeps_the_rest(baseline, reported, result)
+  claim if identical(baseline, reported) { identical(result, reported) }
+
+  var tree = reported
+
+  // allow(may-not-terminate): each call that leads back here goes a level down the baseline.
+  pair_up(baseline, edit tree)
+  tree
+}
+
+fn pair_up(baseline: Part, edit reported: Part) {
+  claim keeps_the_rest(baseline, old reported, reported)
+  claim if identical(baseline, old reported) { identical(reported, old reported) }
+
+  needs_renumbering = (has_lookalikes(baseline) or has_lookalikes(reported))
+    and not drifts_between(baseline, reported).is_empty()
+
+  if baseline.value is :group(a, expected) and edit reported.value is :group(b, found) and a == b {
+    if needs_renumbering { found = renumbered(expected, found) }
+    spec before = found
+    for step, edit part in found {
+      invariant every key: Step { found.has(key) == before.has(key) }
+      invariant every key, was in before {
+        found.get(key) is some(now)
+          and keeps_the_rest(inner(baseline, key), was, now)
+          and (not _rest.has(key) or identical(was, now))
+      }
+
+      if part.value is :group(_, _) and expected.get(step) is some(other) {
+        pair_up(other, edit part)
+      }
+    }
+  }
+}
+
+fn has_lookalikes(part: Part) -> Bool {
+  part.value is :group(:map, entries) and entries.any((step, _) => repeated_key(step) is not none)
+}
+
+// The key's text, if this is the second entry to have it. No key prints with this ending by itself,
+// since text is quoted.
+fn repeated_key(step: Step) -> Str? {
+  :key(key) = step else return none
+  key.strip_suffix(" #2")
+}
+
+fn renumbered(expected: Map<Step, Part>, found: Map<Step, Part>) -> Map<Step, Part> {
+  var moves = Map<Step, Step>()
+  for key in Set<Text>.of((expected.keys() + found.keys()).filter_map(step => repeated_key(step))) {
+    for index, place in best_places(lookalikes(key, expected), lookalikes(key, found)) {
+      moves[numbered_key(key, index + 1)] = numbered_key(key, place + 1)
+    }
+  }
+
+  Map.of_pairs(found.map((step, part) => (moves.get(step) else step, part)))
+}
+
+fn lookalikes(key: Str, entries: Map<Step, Part>) -> List<Part> {
+  var parts = List<Part>()
+  for number in 1..=entries.size {
+    part = entries.get(numbered_key(key, number)) else break
+    parts.push(part)
+  }
+
+  parts
+}
+
+// For each of `found`, the position in `expected` that it's paired with. Those that are left over
+// get the positions after its end. They're paired in order unless another way gives fewer drifts.
+fn best_places(expected: [Part], found: [Part]) -> List<Int> {
+  var costs = List<u32>()
+  for part in found {
+    for other in expected {
+      costs.push(u32(drifts_between(other, paired(other, copy part)).size))
+    }
+  }
+
+  var places = List<Int>(), spare = expected.size, saved = 0
+  for row, column in graph.min_cost_assignment(found.size, expected.size, costs) {
+    if row < expected.size { saved += costs[row * expected.size + row] }
+    if column is some(place) {
+      saved -= costs[row * expected.size + place]
+      places.push(place)
+    } else {
+      places.push(spare)
+      spare += 1
+    }
+  }
+
+  if saved > 0 { places } else { List.filled_by(found.size, row => row) }
+}

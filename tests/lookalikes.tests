@@ -1,0 +1,117 @@
+// Maps whose keys differ only in a skipped field.
+
+import tolerance { Settings, compare }
+
+type Level = Int where 0 <= it <= 3
+
+data Slot { bank: Bool, serial: Int }
+Slot is Settings { skip serial }
+
+data Load { watts: Level, volts: Level = 0 }
+Load is Settings { watts as :within(1) }
+
+data Rack<T> { loads: Map<Slot, T> }
+
+// Each entry is a bank and its load, and gets a serial number of its own.
+fn rack<T: Copy>(entries: [(Bool, T)], first_serial: Int = 0) -> Rack<T> {
+  var loads = Map<Slot, T>()
+  for index, (bank, load) in entries { loads[Slot { bank, serial: first_serial + index }] = load }
+  Rack<T> { loads }
+}
+
+fn one_bank<T: Copy>(loads: [T]) -> Rack<T> { rack<T>(loads.map(load => (true, load))) }
+
+fn reversed<T: Copy>(original: Rack<T>) -> Rack<T> {
+  Rack<T> { loads: Map.of_pairs(original.loads.map((slot, load) => (slot, load)).reversed()) }
+}
+
+fn lines<R: record of Settings>(baseline: R, reported: R) -> List<Text> {
+  compare(baseline, reported).map(drift => "{drift}")
+}
+
+test "equal records don't drift, in whatever order their entries came" {
+  baseline = one_bank<Int>([1, 2])
+  expect baseline == reversed(baseline) and compare(baseline, reversed(baseline)).is_empty()
+}
+
+test "entries are paired so that all are within their margins, if they can be" {
+  // Pairing the two that are equal would leave 0 and 2.
+  baseline = one_bank([Load { watts: 1 }, Load { watts: 0 }])
+  expect compare(baseline, one_bank([Load { watts: 1 }, Load { watts: 2 }])).is_empty()
+
+  // Sorting each side would pair different volts.
+  (low, high) = (Load { watts: 0, volts: 0 }, Load { watts: 1, volts: 3 })
+  reported = one_bank([Load { ..high, watts: 0 }, Load { ..low, watts: 1 }])
+  expect compare(one_bank([low, high]), reported).is_empty()
+}
+
+test "only the entry that changed is reported, by its number in the baseline" {
+  expect lines(one_bank<Int>([1, 2, 3]), one_bank<Int>([3, 1, 9]))
+    == ["loads[\{bank: true} #2]: baseline 2, reported 9 (exact)"]
+  expect lines(one_bank<Int>([1, 2]), one_bank<Int>([2]))
+    == ["loads[\{bank: true}]: baseline 1, reported missing (exact)"]
+  expect lines(one_bank<Int>([2]), one_bank<Int>([1, 2, 3])) == [
+    "loads[\{bank: true} #2]: baseline missing, reported 1 (exact)",
+    "loads[\{bank: true} #3]: baseline missing, reported 3 (exact)",
+  ]
+}
+
+test "entries are paired in order if no other way is better" {
+  expect compare(one_bank<Int>([30, 10, 20]), one_bank<Int>([31, 11, 21]))
+      .map(drift => "{drift.baseline} {drift.reported}")
+    == ["30 31", "10 11", "20 21"]
+}
+
+data Site { rows: List<Rack<Rack<Int>>?> }
+
+test "Maps are paired however deep they are, even inside one another" {
+  (a, b) = (one_bank<Int>([1, 2, 3]), one_bank<Int>([3, 2, 4]))
+  baseline = Site { rows: [one_bank([a, b])] }
+  expect compare(baseline, Site { rows: [one_bank([reversed(b), reversed(a)])] }).is_empty()
+  expect compare(baseline, Site { rows: [one_bank([reversed(a), reversed(b)])] }).is_empty()
+  expect lines(baseline, Site { rows: [one_bank([one_bank<Int>([5, 3, 2]), reversed(a)])] })
+    == ["rows[0].loads[\{bank: true} #2].loads[\{bank: true} #3]: baseline 4, reported 5 (exact)"]
+}
+
+test "hundreds of entries are paired" {
+  baseline = one_bank(List.filled_by(300, i => i))
+  reported = one_bank(List.filled_by(300, i => if i == 7 { -1 } else { i }))
+  expect lines(baseline, reversed(reported))
+    == ["loads[\{bank: true} #8]: baseline 7, reported -1 (exact)"]
+}
+
+// Tries every way to pair one bank's loads.
+fn fewest_drifts(a: [Load], b: [Load]) -> Int {
+  if a.size > b.size { return fewest_drifts(b, a) }
+  first = a.first() else return b.size
+
+  var counts = List<Int>()
+  for i, other in b {
+    differences = [(first.watts - other.watts).abs() > 1, first.volts != other.volts]
+    counts.push(differences.count(differs => differs) + fewest_drifts(a[1..], b[..i] + b[i + 1..]))
+  }
+
+  counts.min() else panic("b is at least as long as a")
+}
+
+type Entries = List<(Bool, Load)> where it.size <= 5
+
+fn loads_in(bank: Bool, entries: Entries) -> List<Load> {
+  entries.filter(entry => entry.0 == bank).map(entry => entry.1)
+}
+
+test "the report is as short as any pairing gives, and no shorter" (a: Entries, b: Entries) {
+  fewest = [true, false].sum(bank => fewest_drifts(loads_in(bank, a), loads_in(bank, b)))
+  (baseline, reported) = (rack<Load>(a), rack<Load>(b, first_serial: 100))
+  expect compare(baseline, reported).size == fewest
+  expect compare(baseline, reversed(reported)).size == fewest
+  expect compare(baseline, reversed(baseline)).is_empty()
+}
+
+data Shelf { slots: Set<Slot> }
+
+test "a Set's lookalike members are counted" {
+  two = Shelf { slots: Set.of([Slot { bank: true, serial: 1 }, Slot { bank: true, serial: 2 }]) }
+  expect lines(two, Shelf { slots: Set.of([Slot { bank: true, serial: 3 }]) })
+    == ["slots[\{bank: true} #2]: baseline \{bank: true}, reported missing (exact)"]
+}
