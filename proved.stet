@@ -196,7 +196,11 @@ pub fn compare_texts(baseline: TextSample, reported: TextSample) -> List<Drift> 
     and (reported.mode == "on" or reported.mode == "ON")
 
   claim names(result, [:field("name")]) == (baseline.name != reported.name)
-  claim names(result, [:field("mode")]) == (baseline.mode != reported.mode and not are_both_on)
+  claim if baseline.mode == reported.mode or are_both_on {
+    not names(result, [:field("mode")])
+  } else {
+    flags(result, [:field("mode")])
+  }
 
   compare(baseline, reported)
 }
@@ -206,12 +210,15 @@ ListSample is Settings { fans as :within(100) }
 
 pub fn compare_lists(baseline: ListSample, reported: ListSample) -> List<Drift> {
   claim every i: Size {
-    names(result, [:field("fans"), :index(i)])
-      == match (baseline.fans.get(i), reported.fans.get(i)) {
-        (some(a), some(b)) => a - b > 100 or b - a > 100
-        (none, none) => false
-        else => true
-      }
+    if baseline.fans.get(i) is some(a) and reported.fans.get(i) is some(b) {
+      names(result, [:field("fans"), :index(i)]) == (a - b > 100 or b - a > 100)
+    }
+  }
+
+  claim every i: Size {
+    if i >= min(baseline.fans.size, reported.fans.size) {
+      names(result, [:field("fans"), :index(i)]) == (i < max(baseline.fans.size, reported.fans.size))
+    }
   }
 
   compare(baseline, reported)
