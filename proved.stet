@@ -217,7 +217,8 @@ pub fn compare_lists(baseline: ListSample, reported: ListSample) -> List<Drift> 
 
   claim every i: Size {
     if i >= min(baseline.fans.size, reported.fans.size) {
-      names(result, [:field("fans"), :index(i)]) == (i < max(baseline.fans.size, reported.fans.size))
+      names(result, [:field("fans"), :index(i)])
+        == (i < max(baseline.fans.size, reported.fans.size))
     }
   }
 

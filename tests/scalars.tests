@@ -1,4 +1,4 @@
-import tolerance { Settings, compare }
+import tolerance { Settings, Value, compare }
 
 data Exact<T> { value: T }
 data Loose<T> { value: T }
@@ -108,4 +108,41 @@ test "other single values match only when they're equal" {
   expect is_same(1m, 60s) and not is_same(1s, 1s + 1us)
   expect is_same(Moment.epoch(), Moment.epoch())
     and not is_same(Moment.epoch(), Moment.epoch() + 1us)
+}
+
+// An exact field drifts if it changes at all, and the drift has `value_of` each side.
+fn expect_exact<T: Settings + Copy + Equal>(a: T, b: T, value_of: fn(T) -> Value) {
+  report = compare(Exact<T> { value: a }, Exact<T> { value: b })
+  expected: List<(Value, Value)> = if a == b { [] } else { [(value_of(a), value_of(b))] }
+  expect report.map(drift => (drift.baseline, drift.reported)) == expected
+}
+
+data Scalars {
+  signed: (i8, i16, i32, Int, i128),
+  unsigned: (u8, u16, u32, u64),
+  volts: Volts,
+  flag: Bool,
+  timeout: Duration,
+  since: Moment,
+}
+
+test "a drift has each side's value just as it was" (a: Scalars, b: Scalars) {
+  expect_exact(a.signed.0, b.signed.0, n => :integer(n))
+  expect_exact(a.signed.1, b.signed.1, n => :integer(n))
+  expect_exact(a.signed.2, b.signed.2, n => :integer(n))
+  expect_exact(a.signed.3, b.signed.3, n => :integer(n))
+  expect_exact(a.signed.4, b.signed.4, n => :integer(n))
+  expect_exact(a.unsigned.0, b.unsigned.0, n => :integer(n))
+  expect_exact(a.unsigned.1, b.unsigned.1, n => :integer(n))
+  expect_exact(a.unsigned.2, b.unsigned.2, n => :integer(n))
+  expect_exact(a.unsigned.3, b.unsigned.3, n => :integer(n))
+  expect_exact(a.volts, b.volts, volts => :decimal(volts.units, 2))
+  expect_exact(a.flag, b.flag, flag => :flag(flag))
+  expect_exact(a.timeout, b.timeout, timeout => :duration(timeout))
+  expect_exact(a.since, b.since, since => :moment(since))
+}
+
+test "a drift has each side's float just as it was" (wide: F64, narrow: F32) {
+  if not wide.is_nan() { expect_exact(0.1, wide, x => :float(x)) }
+  if not narrow.is_nan() { expect_exact<F32>(0.1, narrow, x => :float32(x)) }
 }
