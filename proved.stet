@@ -3,8 +3,9 @@
 // file.
 
 import ./core/drifts { Drift, drifts_between, has_drifted, part_at }
+import ./core/pairing { avoids_lookalikes }
 import ./core/values { Part, Step }
-import ./tolerance { Settings, compare }
+import ./tolerance { Settings, compare, snapshot }
 
 spec fn names(report: [Drift], steps: [Step]) -> Bool {
   any drift in report { drift.steps == steps }
@@ -174,8 +175,8 @@ pub proof fn every_path_leads_somewhere(baseline: Part, reported: Part) {
   }
 }
 
-// A generic function is proved only for the types that it's called with. So this calls `compare` on
-// one record, and follows the rules all the way from its fields to the report.
+// A generic function is proved only for the types that it's called with. So the rest of this file
+// calls `compare` on sample records, and follows the rules from their fields to the report.
 pub data Sample { power: Int, label: Text?, fans: List<Int> }
 Sample is Settings { power as :within(2) }
 
@@ -244,4 +245,40 @@ pub fn compare_variants(baseline: VariantSample, reported: VariantSample) -> Lis
   }
 
   compare(baseline, reported)
+}
+
+pub data Radio { channel: u8, power: Int }
+pub data NestedSample { name: Text, radio: Radio? }
+
+spec fn is_nested_field(steps: [Step]) -> Bool {
+  steps is [:field("name")]
+    | [:field("radio")]
+    | [:field("radio"), :field("channel")]
+    | [:field("radio"), :field("power")]
+}
+
+proof fn has_only_its_fields(sample: NestedSample, steps: List<Step>) {
+  claim steps.is_empty()
+    or is_nested_field(steps)
+    or part_at(snapshot(sample), steps).value is :missing
+}
+
+proof fn has_no_lookalikes(a: NestedSample, b: NestedSample, steps: List<Step>) {
+  claim avoids_lookalikes(snapshot(a), snapshot(b), steps)
+}
+
+pub fn compare_nested(baseline: NestedSample, reported: NestedSample) -> List<Drift> {
+  claim every drift in result { is_nested_field(drift.steps) }
+  claim if baseline.radio is some(a) and reported.radio is some(b) and a.power != b.power {
+    flags(result, [:field("radio"), :field("power")])
+  }
+
+  report = compare(baseline, reported)
+  prove every drift in report { is_nested_field(drift.steps) } by {
+    has_only_its_fields(baseline, drift.steps)
+    has_only_its_fields(reported, drift.steps)
+    has_no_lookalikes(baseline, reported, drift.steps)
+  }
+
+  report
 }

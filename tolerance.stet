@@ -51,6 +51,6 @@ fn to_part(value: any Settings, tolerance: Tolerance) -> Part {
   Part { value: value.to_value(tolerance), tolerance }
 }
 
-fn snapshot<R: record of Settings>(settings: R) -> Part {
+internal fn snapshot<R: record of Settings>(settings: R) -> Part {
   Part { value: record_value(settings, :exact), tolerance: :exact }
 }

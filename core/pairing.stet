@@ -34,7 +34,9 @@ pub spec fn is_right_elsewhere(report: [Drift], baseline: Part, reported: Part) 
 }
 
 // The path doesn't go through a Map that has lookalike keys on either side.
-spec fn avoids_lookalikes(baseline: Part, reported: Part, steps: [Step]) -> Bool {
+pub spec fn avoids_lookalikes(baseline: Part, reported: Part, steps: [Step]) -> Bool {
+  claim result or baseline.value is :group(_, _) or reported.value is :group(_, _)
+
   if steps.is_empty() { return true }
   not is_numbered(baseline)
     and not is_numbered(reported)
