@@ -62,6 +62,12 @@ test "tuples, arrays and slices pass their field's tolerance on" {
   ]
 }
 
+data Color { rgba: (u8, u8, u8, u8) }
+Color is Settings { rgba as :within(1) }
+
+expect lines(Color { rgba: (0, 0, 0, 0) }, Color { rgba: (1, 1, 1, 2) })
+  == ["rgba.3: baseline 0, reported 2 (±1)"]
+
 expect lines((1, 2), (3, 2)) == ["0: baseline 1, reported 3 (exact)"]
 
 type Percent = Int where 0 <= it <= 100

@@ -36,6 +36,12 @@ test "a report has every drift, however many there are" {
   expect paths(List<Int>(), numbers()) == every_path
 }
 
+test "every part of a wide record is compared" {
+  zeros = (0, 0, 0, 0, 0, 0, 0, 0, 0, 0, 0, 0, 0, 0, 0, 0, 0, 0, 0, 0, 0, 0, 0, 0, 0, 0, 0, 0, 0, 0)
+  ones = (1, 1, 1, 1, 1, 1, 1, 1, 1, 1, 1, 1, 1, 1, 1, 1, 1, 1, 1, 1, 1, 1, 1, 1, 1, 1, 1, 1, 1, 1)
+  expect paths(zeros, ones) == List.filled_by(30, i => "held.{i}")
+}
+
 data Menu { value: Int, children: List<Menu> = [] }
 
 fn nested(depth: Int, value: Int) -> Menu {

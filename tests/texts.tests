@@ -34,9 +34,20 @@ fn is_accepted<T: Settings + Copy>(a: T, b: T) -> Bool {
   compare(Spelled<T> { value: a }, Spelled<T> { value: b }).is_empty()
 }
 
+data Tag { label: Text }
+
+Tag is Shown {
+  fn text(self) -> Text { @label }
+}
+
+Tag is FromText {
+  fn read(text: Str) -> Tag? { Tag { label: text } }
+}
+
 fn expect_byte_for_byte(a: Text, b: Text) {
   expected: List<(Value, Value)> = if a == b { [] } else { [(:text(a), :text(b))] }
   expect changes<Text>(a, b) == expected and changes<Str>(a, b) == expected
+  expect changes(Tag { label: a }, Tag { label: b }) == expected
 
   are_listed = [a, b].all(text => text is "on" | "ON" | "y" | "Y")
   expect is_accepted<Text>(a, b) == (a == b or are_listed)
