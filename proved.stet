@@ -16,7 +16,7 @@ spec fn flags(report: [Drift], steps: [Step]) -> Bool {
   any drift in report { drift.steps.is_prefix_of(steps) }
 }
 
-// The laws below that cite this only have to show whether one place has drifted.
+// A law that cites this only has to show whether one place has drifted.
 proof fn reports_what_drifted(baseline: Part, reported: Part, steps: List<Step>) {
   spec report = drifts_between(baseline, reported)
 
@@ -41,8 +41,6 @@ pub proof fn a_margin_decides(baseline: Part, reported: Part, steps: List<Step>)
       flags(report, steps)
     }
   }
-
-  reports_what_drifted(baseline, reported, steps)
 }
 
 pub proof fn a_decimal_margin_is_in_whole_units(baseline: Part, reported: Part, steps: List<Step>) {
@@ -57,8 +55,6 @@ pub proof fn a_decimal_margin_is_in_whole_units(baseline: Part, reported: Part, 
     limit = margin * 10.power(places)
     if a - b <= limit and b - a <= limit { not names(report, steps) } else { flags(report, steps) }
   }
-
-  reports_what_drifted(baseline, reported, steps)
 }
 
 // These two leave out a gap that's within rounding of the margin.
@@ -106,8 +102,6 @@ pub proof fn spellings_decide(baseline: Part, reported: Part, steps: List<Step>)
       a == b or flags(report, steps)
     }
   }
-
-  reports_what_drifted(baseline, reported, steps)
 }
 
 // Floats have their own law below, since a NaN matches a NaN though the two aren't equal.
@@ -122,8 +116,6 @@ pub proof fn exact_allows_no_change(baseline: Part, reported: Part, steps: List<
       and expected.value != found.value {
     flags(drifts_between(baseline, reported), steps)
   }
-
-  reports_what_drifted(baseline, reported, steps)
 }
 
 spec fn float_in(part: Part) -> F64? {
@@ -141,8 +133,6 @@ pub proof fn an_exact_float_allows_no_change(baseline: Part, reported: Part, ste
     (float_in(part_at(reported, steps)) is some(b) and (a == b or (a.is_nan() and b.is_nan())))
       or flags(drifts_between(baseline, reported), steps)
   }
-
-  reports_what_drifted(baseline, reported, steps)
 }
 
 pub proof fn an_unchanged_place_is_never_reported(
@@ -160,8 +150,6 @@ pub proof fn absent_matches_only_absent(baseline: Part, reported: Part, steps: L
       != (part_at(reported, steps).value is :absent) {
     flags(drifts_between(baseline, reported), steps)
   }
-
-  reports_what_drifted(baseline, reported, steps)
 }
 
 pub proof fn nothing_drifts_from_itself(settings: Part) {
