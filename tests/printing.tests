@@ -26,6 +26,12 @@ test "a drift prints as one line, with its path, both values and its tolerance" 
   ]
 }
 
+test "a device can't add a line to a report, or rewrite one on a terminal" {
+  reported = Switch { banner: "a\u{85}b\u{2028}c\u{9b}2K\u{202e}" }
+  expect compare(Switch {}, reported).map(drift => "{drift}")
+    == [`banner: baseline absent, reported "a\u{85}b\u{2028}c\u{9b}2K\u{202e}" (exact)`]
+}
+
 type Link = absent | missing
 data Uplink { links: List<Link?> }
 
