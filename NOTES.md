@@ -20,6 +20,8 @@
   whose case changed.
 - A present optional that holds none doesn't match an absent one.
 - A variant's case that's named `absent` or `missing` prints with a colon before it.
+- Text prints in quotes, with every line break, control character and direction mark escaped. That
+  includes a key in a path.
 - Spellings are compared byte for byte, with no trimming or folding of case.
 - A float's margin allows for rounding in the last digit, so 1.2 and 2.2 are within ±1. The
   number that's further from zero may be past the margin by half a step to the next float, unless

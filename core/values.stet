@@ -1,6 +1,7 @@
 // Settings as plain data. Every record is turned into these types before it's compared, so that one
 // comparison, and one proof of it, serves records of every shape.
 
+import error
 import json
 
 // How far a field may stray from its baseline.
@@ -35,7 +36,7 @@ Tolerance is Shown {
     match self {
       :exact => "exact"
       :within(margin) => "±{margin}"
-      :spellings(accepted) => "spellings {accepted.map(each => json.quote(each)).join(", ")}"
+      :spellings(accepted) => "spellings {accepted.map(each => quoted(each)).join(", ")}"
     }
   }
 }
@@ -51,7 +52,7 @@ Value is Shown {
       :decimal(units, places) => decimal_text(units, places)
       :float(x) => "{x}"
       :float32(x) => "{x}"
-      :text(text) => json.quote(text)
+      :text(text) => quoted(text)
       :flag(is_set) => "{is_set}"
       :duration(duration) => "{duration}"
       :moment(moment) => "{moment}"
@@ -59,6 +60,9 @@ Value is Shown {
     }
   }
 }
+
+// JSON's escapes leave some line breaks, terminal controls and direction marks as they are.
+fn quoted(text: Str) -> Text { error.printable(json.quote(text), Int.max_value()) }
 
 fn decimal_text(units: Int, places: Places) -> Text {
   if places == 0 { return "{units}" }

@@ -1,4 +1,4 @@
-import tolerance { Settings, Value, compare }
+import tolerance { Settings, Tolerance, Value, compare }
 
 data Port { name: Text, speeds: List<Int> }
 data Switch { fan: Int = 0, mode: Text = "on", ports: List<Port> = [], banner: Text? = none }
@@ -30,6 +30,30 @@ test "a device can't add a line to a report, or rewrite one on a terminal" {
   reported = Switch { banner: "a\u{85}b\u{2028}c\u{9b}2K\u{202e}" }
   expect compare(Switch {}, reported).map(drift => "{drift}")
     == [`banner: baseline absent, reported "a\u{85}b\u{2028}c\u{9b}2K\u{202e}" (exact)`]
+}
+
+data Labels { text: Text, keys: Map<Text, Int>, members: Set<Text>, nested: List<Text>? }
+
+// Puts `text` in each place that a report can print it from.
+fn printed_with(text: Text) -> Text {
+  blank = Labels { text: "-", keys: Map(), members: Set(), nested: none }
+  labels = Labels { text, keys: Map.of_pairs([(text, 0)]), members: Set.of([text]), nested: [text] }
+  compare(blank, labels).map(drift => "{drift}").join(" ") + "{Tolerance.spellings([text])}"
+}
+
+fn is_safe_to_print(text: Str) -> Bool { not text.char_list().any(c => c.is_unsafe_to_print()) }
+
+test "no character that's unsafe to print reaches a report" {
+  for code in 0..=0x10ffff {
+    if Char.of(u32(code)) is some(c) and c.is_unsafe_to_print() {
+      expect is_safe_to_print(printed_with("{c}"))
+    }
+  }
+}
+
+test "any text prints safely, and unlike any other" (a: Text, b: Text) {
+  expect is_safe_to_print(printed_with(a))
+  expect (printed_with(a) == printed_with(b)) == (a == b)
 }
 
 type Link = absent | missing
