@@ -56,6 +56,14 @@ test "only the entry that changed is reported, by its number in the baseline" {
   ]
 }
 
+test "an entry that both sides have isn't the one that's reported as lost or gained" {
+  (both, one) = (one_bank([Load { watts: 1 }, Load { watts: 2 }]), one_bank([Load { watts: 2 }]))
+  expect lines(both, one)
+    == ["loads[\{bank: true}]: baseline \{watts: 1, volts: 0}, reported missing (exact)"]
+  expect lines(one, both)
+    == ["loads[\{bank: true} #2]: baseline missing, reported \{watts: 1, volts: 0} (exact)"]
+}
+
 test "entries are paired in order if no other way is better" {
   expect compare(one_bank<Int>([30, 10, 20]), one_bank<Int>([31, 11, 21]))
       .map(drift => "{drift.baseline} {drift.reported}")
