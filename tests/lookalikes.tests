@@ -1,6 +1,6 @@
 // Maps whose keys differ only in a skipped field.
 
-import tolerance { Settings, compare }
+import tolerance { Settings, Value, compare }
 
 type Level = Int where 0 <= it <= 3
 
@@ -114,6 +114,20 @@ test "the report is as short as any pairing gives, and no shorter" (a: Entries, 
   expect compare(baseline, reported).size == fewest
   expect compare(baseline, reversed(reported)).size == fewest
   expect compare(baseline, reversed(baseline)).is_empty()
+}
+
+type Loads = List<Load> where it.size <= 6
+
+fn count_of(value: Value, loads: Loads) -> Int {
+  loads.count(load => "{value}" == "\{watts: {load.watts}, volts: {load.volts}}")
+}
+
+test "a side that's said to lack an entry does have fewer like it" (a: Loads, b: Loads) {
+  for drift in compare(one_bank<Load>(a), one_bank<Load>(b)) {
+    (lost, gained) = (drift.baseline, drift.reported)
+    if gained is :missing { expect count_of(lost, a) > count_of(lost, b) }
+    if lost is :missing { expect count_of(gained, b) > count_of(gained, a) }
+  }
 }
 
 data Shelf { slots: Set<Slot> }
