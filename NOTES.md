@@ -31,5 +31,6 @@
 - Declaring a nested record `:exact` doesn't override its own fields' tolerances.
 - A `FromText` record is one text when it's a field, so its own fields can't declare tolerances.
 - The order of a Map or a Set doesn't matter, and their keys and members have to match exactly.
-- Keys that differ only in a skipped field are paired in the way that gives the fewest drifts, and
-  in order if no other way gives fewer. The path of the baseline's second such key ends in `#2`.
+- Keys that differ only in a skipped field are paired in the way that gives the fewest drifts, then
+  in the way that leaves the most entries unchanged, and otherwise in order. The path of the
+  baseline's second such key ends in `#2`.

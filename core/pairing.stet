@@ -140,12 +140,16 @@ fn lookalikes(key: Str, entries: Map<Step, Part>) -> List<Part> {
 }
 
 // For each of `found`, the position in `expected` that it's paired with. Those that are left over
-// get the positions after its end. They're paired in order unless another way gives fewer drifts.
+// get the positions after its end. They're paired in order unless another way gives fewer drifts,
+// or as few and leaves more entries unchanged.
 fn best_places(expected: [Part], found: [Part]) -> List<Int> {
+  drift_weight = min(expected.size, found.size) + 1  // One drift outweighs a change in every pair.
   var costs = List<u32>()
   for part in found {
     for other in expected {
-      costs.push(u32(drifts_between(other, paired(other, copy part)).size))
+      tree = paired(other, copy part)
+      change = if tree == other { 0 } else { 1 }
+      costs.push(u32(drifts_between(other, tree).size * drift_weight + change))
     }
   }
 
