@@ -88,6 +88,21 @@ test "hundreds of entries are paired" {
     == ["loads[\{bank: true} #8]: baseline 7, reported -1 (exact)"]
 }
 
+data Hub { level: Int, ports: Map<Slot, Hub> = Map() }
+
+fn hub(ports: [Hub]) -> Hub { Hub { level: 0, ports: one_bank<Hub>(ports).loads } }
+
+fn chain(length: Int, level: Int) -> Hub {
+  var last = Hub { level }
+  for _ in 0..length { last = hub([last, hub([])]) }
+  last
+}
+
+test "a drift at the end of a long chain of such Maps is found in good time" {
+  expect lines(chain(40, 1), chain(40, 2))
+    == ["ports[\{bank: true}].".repeat(40) + "level: baseline 1, reported 2 (exact)"]
+}
+
 // Tries every way to pair one bank's loads.
 fn fewest_drifts(a: [Load], b: [Load]) -> Int {
   if a.size > b.size { return fewest_drifts(b, a) }
