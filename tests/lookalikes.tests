@@ -1,6 +1,7 @@
 // Maps whose keys differ only in a skipped field.
 
-import tolerance { Settings, Value, compare }
+import random
+import tolerance { Settings, Step, Value, compare }
 
 type Level = Int where 0 <= it <= 3
 
@@ -101,6 +102,24 @@ fn chain(length: Int, level: Int) -> Hub {
 test "a drift at the end of a long chain of such Maps is found in good time" {
   expect lines(chain(40, 1), chain(40, 2))
     == ["ports[\{bank: true}].".repeat(40) + "level: baseline 1, reported 2 (exact)"]
+}
+
+// A tree of Hubs that's up to 32 deep, with each Map in any order. Its shape goes by `seed`.
+fn shuffled_tree(seed: u64, order_seed: u64, level: Int) -> Hub {
+  var shapes = random.new(seed), orders = random.new(order_seed), top = Hub { level }
+  for _ in 0..shapes.below(33) {
+    var ports = List.filled_by(shapes.below(3), _ => chain(shapes.below(2), 0))
+    ports.push(top)
+    orders.shuffle(edit ports)
+    top = hub(ports)
+  }
+
+  top
+}
+
+test "the one drift in a tree of any shape is found in good time" (seed: u64, order_seed: u64) {
+  report = compare(shuffled_tree(seed, seed, 1), shuffled_tree(seed, order_seed, 2))
+  expect report.map(drift => drift.steps.last()) == [some(Step.field("level"))]
 }
 
 // Tries every way to pair one bank's loads.
