@@ -3,6 +3,7 @@
 
 import graph
 import ./drifts { Drift, covers, drifts_between, has_drifted, is_complete, is_real, part_at }
+import ./matching { matches }
 import ./values { Part, Step }
 
 // The step to the entry that's `number`th, from 1, of those whose keys print as `text`.
@@ -76,8 +77,6 @@ pub fn paired(baseline: Part, take reported: Part) -> Part {
   claim if identical(baseline, reported) { identical(result, reported) }
 
   var tree = reported
-
-  // allow(may-not-terminate): each call that leads back here goes a level down the baseline.
   pair_up(baseline, edit tree)
   tree
 }
@@ -119,18 +118,61 @@ fn repeated_key(step: Step) -> Str? {
 }
 
 fn renumbered(expected: Map<Step, Part>, found: Map<Step, Part>) -> Map<Step, Part> {
-  var moves = Map<Step, Step>()
+  pairs = best_pairs(expected, found)
+  Map.of_pairs(found.map((step, part) => (pairs.get(step)?.step else step, part)))
+}
+
+// How two parts differ, once the lookalikes inside them are paired.
+data Distance { drifts: Int, is_changed: Bool }
+
+// Where a reported entry moves to. It has no distance if the baseline has no entry there.
+data Pair { step: Step, distance: Distance? }
+
+// This only counts, and visits each pair of places once. Calling `paired` here would double the
+// work at each level, since `pair_up` goes on to pair the entries that were chosen.
+fn distance_between(baseline: Part, reported: Part) -> Distance {
+  if baseline.value is :group(a, expected) and reported.value is :group(b, found) and a == b {
+    needs_pairs = has_lookalikes(baseline) or has_lookalikes(reported)
+
+    // allow(may-not-terminate): each call that leads back here goes a level down both trees.
+    pairs = if needs_pairs { best_pairs(expected, found) } else { Map() }
+    var drifts = 0, is_changed = false, unpaired = expected.size + found.size
+    for step, part in found {
+      distance = match pairs.get(step) {
+        some(pair) => pair.distance else continue
+        none => distance_between(expected.get(step) else continue, part)
+      }
+
+      drifts += distance.drifts
+      is_changed = is_changed or distance.is_changed
+      unpaired -= 2
+    }
+
+    return Distance { drifts: drifts + unpaired, is_changed: is_changed or unpaired > 0 }
+  }
+
+  Distance {
+    drifts: if matches(baseline.value, reported.value, baseline.tolerance) { 0 } else { 1 },
+    is_changed: not matches(baseline.value, reported.value, :exact),
+  }
+}
+
+// Has a Pair for each of the lookalike entries in `found`.
+fn best_pairs(expected: Map<Step, Part>, found: Map<Step, Part>) -> Map<Step, Pair> {
+  var pairs = Map<Step, Pair>()
   for key in Set<Text>.of((expected.keys() + found.keys()).filter_map(step => repeated_key(step))) {
-    for index, place in best_places(lookalikes(key, expected), lookalikes(key, found)) {
-      moves[numbered_key(key, index + 1)] = numbered_key(key, place + 1)
+    for index, pair in pairs_for(key, lookalikes(key, expected), lookalikes(key, found)) {
+      pairs[numbered_key(key, index + 1)] = pair
     }
   }
 
-  Map.of_pairs(found.map((step, part) => (moves.get(step) else step, part)))
+  pairs
 }
 
-fn lookalikes(key: Str, entries: Map<Step, Part>) -> List<Part> {
-  var parts = List<Part>()
+fn lookalikes(key: Str, entries: Map<Step, Part>) -> List<read Part> {
+  from entries
+
+  var parts = List<read Part>()
   for number in 1..=entries.size {
     part = entries.get(numbered_key(key, number)) else break
     parts.push(part)
@@ -139,25 +181,39 @@ fn lookalikes(key: Str, entries: Map<Step, Part>) -> List<Part> {
   parts
 }
 
-// For each of `found`, the position in `expected` that it's paired with. Those that are left over
-// get the positions after its end. They're paired in order unless another way gives fewer drifts,
-// or as few and leaves more entries unchanged.
-fn best_places(expected: [Part], found: [Part]) -> List<Int> {
-  drift_weight = min(expected.size, found.size) + 1  // One drift outweighs a change in every pair.
+fn pairs_for(key: Str, expected: [read Part], found: [read Part]) -> List<Pair> {
+  // One drift outweighs a change in every pair, so changes only settle ties.
+  drift_cost = min(expected.size, found.size) + 1
   var costs = List<u32>()
   for part in found {
     for other in expected {
-      tree = paired(other, copy part)
-      change = if tree == other { 0 } else { 1 }
-      costs.push(u32(drifts_between(other, tree).size * drift_weight + change))
+      distance = distance_between(other, part)
+      costs.push(u32(distance.drifts * drift_cost + if distance.is_changed { 1 } else { 0 }))
     }
   }
 
-  var places = List<Int>(), spare = expected.size, saved = 0
-  for row, column in graph.min_cost_assignment(found.size, expected.size, costs) {
-    if row < expected.size { saved += costs[row * expected.size + row] }
+  var pairs = List<Pair>()
+  for row, place in best_places(found.size, expected.size, costs) {
+    var pair = Pair { step: numbered_key(key, place + 1), distance: none }
+    if place < expected.size {
+      cost = Int(costs[row * expected.size + place])
+      pair.distance = Distance { drifts: cost / drift_cost, is_changed: cost % drift_cost != 0 }
+    }
+
+    pairs.push(pair)
+  }
+
+  pairs
+}
+
+// For each row of `costs`, the column that it's paired with. Rows that are left over get the places
+// after the last column. They're paired in order unless another way costs less.
+fn best_places(rows: Size, columns: Size, costs: [u32]) -> List<Int> {
+  var places = List<Int>(), spare: Int = columns, saved = 0
+  for row, column in graph.min_cost_assignment(rows, columns, costs) {
+    if row < columns { saved += costs[row * columns + row] }
     if column is some(place) {
-      saved -= costs[row * expected.size + place]
+      saved -= costs[row * columns + place]
       places.push(place)
     } else {
       places.push(spare)
@@ -165,5 +221,5 @@ fn best_places(expected: [Part], found: [Part]) -> List<Int> {
     }
   }
 
-  if saved > 0 { places } else { List.filled_by(found.size, row => row) }
+  if saved > 0 { places } else { List.filled_by(rows, row => row) }
 }

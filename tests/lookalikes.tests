@@ -150,6 +150,41 @@ test "the report is as short as any pairing gives, and no shorter" (a: Entries, 
   expect compare(baseline, reversed(baseline)).is_empty()
 }
 
+type Few<T> = List<T> where it.size <= 3
+
+// The same, for banks of racks. Each side's extra entries are a drift apiece.
+fn fewest_rack_drifts(a: [Few<Load>], b: [Few<Load>]) -> Int {
+  if a.size > b.size { return fewest_rack_drifts(b, a) }
+  first = a.first() else return b.size
+
+  var counts = List<Int>()
+  for i, other in b {
+    counts.push(fewest_drifts(first, other) + fewest_rack_drifts(a[1..], b[..i] + b[i + 1..]))
+  }
+
+  counts.min() else panic("b is at least as long as a")
+}
+
+fn racks(loads: [Few<Load>]) -> Rack<Rack<Load>> {
+  one_bank(loads.map(inner => one_bank<Load>(inner)))
+}
+
+test "so is that of Maps inside one another" (a: Few<Few<Load>>, b: Few<Few<Load>>) {
+  expect compare(racks(a), racks(b)).size == fewest_rack_drifts(a, b)
+}
+
+data Gains { gains: Map<Slot, F64> }
+Gains is Settings { gains as :within(1) }
+
+fn gains(values: [F64]) -> Gains { Gains { gains: one_bank<F64>(values).loads } }
+
+test "an entry that both sides have isn't lost for holding a NaN, or being in another order" {
+  nan = 0.0 / 0.0
+  baseline = one_bank([gains([nan, 2.0]), gains([nan, 1.0])])
+  reported = one_bank([gains([1.0, nan])])
+  expect compare(baseline, reported).map(drift => drift.path()) == ["loads[\{bank: true}]"]
+}
+
 type Loads = List<Load> where it.size <= 6
 
 fn count_of(value: Value, loads: Loads) -> Int {
