@@ -53,3 +53,14 @@ fn nested(depth: Int, value: Int) -> Menu {
 test "a drift is found however deep it is" {
   expect paths(nested(300, 1), nested(300, 2)) == ["held" + ".children[0]".repeat(300) + ".value"]
 }
+
+test "a deep record that has drifted at every level is reported in good time" {
+  var baseline = Menu { value: 0 }, reported = Menu { value: 1 }
+  for _ in 0..1500 {
+    baseline = Menu { value: 0, children: [baseline] }
+    reported = Menu { value: 1, children: [reported] }
+  }
+
+  expect compare(baseline, reported).map(drift => drift.steps.size)
+    == List.filled_by(1501, level => 2 * level + 1)
+}
