@@ -1,6 +1,7 @@
 // Generated values are small, so these check that nothing stops short in a large record.
 
-import tolerance { Settings, compare }
+import random
+import tolerance { Settings, Step, compare }
 
 data Holder<T> { held: T }
 
@@ -63,4 +64,33 @@ test "a deep record that has drifted at every level is reported in good time" {
 
   expect compare(baseline, reported).map(drift => drift.steps.size)
     == List.filled_by(1501, level => 2 * level + 1)
+}
+
+type Layer =
+  | numbers(List<Int>)
+  | list(List<Layer>)
+  | map(Map<Int, Layer>)
+  | tuple((Int, Box<Layer>?))
+  | record(Holder<Box<Layer>>)
+
+// Has 100 numbers, below 2,000 layers of the kinds that `seed` picks.
+fn layers(seed: u64, number: Int) -> Layer {
+  var rng = random.new(seed), top = Layer.numbers(List.filled(100, number))
+  for _ in 0..2000 {
+    top = match rng.below(4) {
+      0 => :list([top])
+      1 => :map(Map.of_pairs([(0, top)]))
+      2 => :tuple((0, Box.of(top)))
+      else => :record(Holder { held: Box.of(top) })
+    }
+  }
+
+  top
+}
+
+test "long paths through every kind of container are reported in good time" {
+  seed = u64(each(0..3))
+  report = compare(Holder { held: layers(seed, 0) }, Holder { held: layers(seed, 1) })
+  expect report.map(drift => (drift.steps.size, drift.steps.first(), drift.steps.last()))
+    == List.filled_by(100, i => (4003, some(Step.field("held")), some(Step.index(i))))
 }
