@@ -59,15 +59,6 @@ pub spec fn is_complete(report: [Drift], baseline: Part, reported: Part) -> Bool
   }
 }
 
-// The same, for the places that are in or below one part of a group.
-spec fn is_complete_under(step: Step, report: [Drift], baseline: Part, reported: Part) -> Bool {
-  every steps: List<Step> {
-    if steps.first() == step and has_drifted(part_at(baseline, steps), part_at(reported, steps)) {
-      covers(report, steps)
-    }
-  }
-}
-
 // Lists the drifts in the order of the baseline's parts, and then of those that it lacks.
 pub fn drifts_between(baseline: Part, reported: Part) -> List<Drift> {
   claim every drift in result { is_real(drift, baseline, reported) }
@@ -75,45 +66,107 @@ pub fn drifts_between(baseline: Part, reported: Part) -> List<Drift> {
   claim if identical(baseline, reported) { result.is_empty() }
   claim terminates
 
+  to_drifts(findings_between(baseline, reported))
+}
+
+// A drift whose path is still being built. That's done from the inside out, so `steps_back` has the
+// last step first, and each level adds its own without copying the rest.
+data Finding { steps_back: List<Step>, baseline: Value, reported: Value, tolerance: Tolerance }
+
+fn to_drifts(take findings: List<Finding>) -> List<Drift> {
+  claim every steps: List<Step> {
+    if reaches(findings, steps) { covers(result, steps) }
+  }
+
+  var report = List<Drift>()
+  for at, finding in take findings {
+    invariant every steps: List<Step> {
+      if reaches((old findings)[..at], steps) { covers(report, steps) }
+    }
+
+    Finding { steps_back, baseline, reported, tolerance } = take finding
+    report.push(Drift { steps: steps_back.reversed(), baseline, reported, tolerance })
+  }
+
+  report
+}
+
+spec fn is_found(finding: Finding, baseline: Part, reported: Part) -> Bool {
+  expected = part_at(baseline, finding.steps_back.reversed())
+  found = part_at(reported, finding.steps_back.reversed())
+  has_drifted(expected, found)
+    and identical(finding.baseline, expected.value)
+    and identical(finding.reported, found.value)
+    and finding.tolerance == declared_tolerance(expected, found)
+}
+
+spec fn reaches(findings: [Finding], steps: [Step]) -> Bool {
+  any finding in findings { finding.steps_back.reversed().is_prefix_of(steps) }
+}
+
+// The findings cover every place that has drifted, in or below one part of a group.
+spec fn is_complete_under(step: Step, findings: [Finding], baseline: Part, reported: Part) -> Bool {
+  every steps: List<Step> {
+    if steps.first() == step and has_drifted(part_at(baseline, steps), part_at(reported, steps)) {
+      reaches(findings, steps)
+    }
+  }
+}
+
+fn findings_between(baseline: Part, reported: Part) -> List<Finding> {
+  claim every finding in result { is_found(finding, baseline, reported) }
+  claim every steps: List<Step> {
+    if has_drifted(part_at(baseline, steps), part_at(reported, steps)) { reaches(result, steps) }
+  }
+
+  claim if identical(baseline, reported) { result.is_empty() }
+  claim terminates
+
   if baseline.value is :group(a, expected) and reported.value is :group(b, found) and a == b {
-    var report = List<Drift>()
+    var findings = List<Finding>()
     for step, part in expected {
-      invariant every drift in report { is_real(drift, baseline, reported) }
+      invariant every finding in findings { is_found(finding, baseline, reported) }
       invariant every done, _ in expected {
-        _rest.has(done) or is_complete_under(done, report, baseline, reported)
+        _rest.has(done) or is_complete_under(done, findings, baseline, reported)
       }
 
-      add_under(step, drifts_between(part, found.get(step) else missing_part), edit report)
+      add_under(step, findings_between(part, found.get(step) else missing_part), edit findings)
     }
 
     for step, part in found {
       invariant every done, _ in found {
-        _rest.has(done) or is_complete_under(done, report, baseline, reported)
+        _rest.has(done) or is_complete_under(done, findings, baseline, reported)
       }
 
-      if not expected.has(step) { add_under(step, drift_of(missing_part, part), edit report) }
+      if not expected.has(step) {
+        add_under(step, finding_of(missing_part, part), edit findings)
+      }
     }
 
-    return report
+    return findings
   }
 
-  drift_of(baseline, reported)
+  finding_of(baseline, reported)
 }
 
-// Compares two parts as wholes, so the report has one drift or none.
-fn drift_of(baseline: Part, reported: Part) -> List<Drift> {
+// Compares two parts as wholes, so there's one finding or none.
+fn finding_of(baseline: Part, reported: Part) -> List<Finding> {
   tolerance = if baseline.value is :missing { reported.tolerance } else { baseline.tolerance }
   if matches(baseline.value, reported.value, tolerance) { return [] }
-  [Drift { steps: [], baseline: baseline.value, reported: reported.value, tolerance }]
+  [Finding { steps_back: [], baseline: baseline.value, reported: reported.value, tolerance }]
 }
 
-// Adds the drifts of the part that `step` leads to.
-fn add_under(step: Step, inner: [Drift], edit report: List<Drift>) {
+// Adds the findings of the part that `step` leads to.
+fn add_under(step: Step, take inner: List<Finding>, edit findings: List<Finding>) {
   claim every steps: List<Step> {
-    if covers(old report, steps) or (steps.first() == step and covers(inner, steps[1..])) {
-      covers(report, steps)
+    if reaches(old findings, steps) or (steps.first() == step and reaches(inner, steps[1..])) {
+      reaches(findings, steps)
     }
   }
 
-  for drift in inner { report.push(Drift { ..drift, steps: [step] + drift.steps }) }
+  for finding in take inner {
+    var outer = finding
+    outer.steps_back.push(step)
+    findings.push(outer)
+  }
 }
