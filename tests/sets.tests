@@ -20,3 +20,56 @@ test "a member's field is held to its own margin" {
   expect lines([radio(6, 20)], [radio(6, 23)])
     == ["radios[\{channel: 6}].power: baseline 20, reported 23 (±2)"]
 }
+
+// There are few values, so that generated members are often equal or close.
+type Level = Int where 0 <= it <= 2
+type Word = Text where it == "" or it == "on" or it == "ON"
+
+data Power { band: Bool, level: Level }
+Power is Settings { level as :within(1) }
+
+data Mode { word: Word?, serial: Level }
+
+Mode is Settings {
+  skip serial
+  word as :spellings(["on", "ON"])
+}
+
+type Member = off | fixed(Level) | fans(List<Level>) | powers(List<Power?>) | both((Power, Mode))
+Member is Settings { fixed as :within(1), fans as :within(1) }
+
+data Field { member: Member }
+
+fn is_match(a: Member, b: Member) -> Bool {
+  compare(Field { member: a }, Field { member: b }).is_empty()
+}
+
+// Tries every way to give each of `a` a member of `b` that it would match as a plain field.
+fn can_all_match(a: [Member], b: [Member]) -> Bool {
+  first = a.first() else return b.is_empty()
+  for i, other in b {
+    if is_match(first, other) and can_all_match(a[1..], b[..i] + b[i + 1..]) { return true }
+  }
+
+  false
+}
+
+fn expect_as_fields(a: [Member], b: [Member]) {
+  (baseline, reported) = (unit<Member>(a), unit<Member>(b))
+  expect compare(baseline, reported).is_empty()
+    == can_all_match(baseline.radios.keys(), reported.radios.keys())
+}
+
+test "a tolerance means the same in a Set as it does anywhere else" (a: Member, b: Member) {
+  expect_as_fields([a], [b])
+}
+
+type Members<T> = List<T> where it.size <= 4
+
+test "a Set has drifted unless all its members can be matched" (pairs: Members<(Power, Power)>) {
+  mode = Mode { word: none, serial: 0 }
+  expect_as_fields(
+    pairs.map(pair => Member.both((pair.0, mode))),
+    pairs.map(pair => Member.both((Power { ..pair.0, level: pair.1.level }, mode))).reversed(),
+  )
+}
