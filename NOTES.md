@@ -30,7 +30,8 @@
 - A Duration or a Moment can't have a margin, since "whole units" wouldn't say which unit.
 - Declaring a nested record `:exact` doesn't override its own fields' tolerances.
 - A `FromText` record is one text when it's a field, so its own fields can't declare tolerances.
-- The order of a Map or a Set doesn't matter, and their keys and members have to match exactly.
-- Keys that differ only in a skipped field are paired in the way that gives the fewest drifts, then
-  in the way that leaves the most entries unchanged, and otherwise in order. The path of the
-  baseline's second such key ends in `#2`.
+- A path names a Set's member by its exact fields, as in `radios[{channel: 6}].power`. If one of
+  those changes, that member is lost and another is gained.
+- Lookalikes (README.md) are paired one to one, in the way that gives the fewest drifts, then in the
+  way that leaves the most unchanged, and otherwise in order. In a path, the baseline's second one
+  has `#2` after it.

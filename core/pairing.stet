@@ -1,5 +1,6 @@
-// Keys that differ only in a skipped field print alike, so a Map's tree numbers them as they come.
-// This renumbers the reported ones, so that each meets the baseline's entry that it's most like.
+// A Map's keys look alike if they differ only in skipped fields, and a Set's members if they differ
+// only in fields that are skipped or may stray. A tree numbers such lookalikes as they come. This
+// renumbers the reported ones, so that each meets the baseline's entry that it's most like.
 
 import graph
 import ./drifts { Drift, covers, drifts_between, has_drifted, is_complete, is_real, part_at }
@@ -21,7 +22,7 @@ pub fn drifts_once_paired(baseline: Part, take reported: Part) -> List<Drift> {
   drifts_between(baseline, paired(baseline, reported))
 }
 
-// Outside the Maps that have lookalike keys, the report is just what it would be with no pairing.
+// Outside the Maps and Sets that have lookalikes, the report is what it would be with no pairing.
 pub spec fn is_right_elsewhere(report: [Drift], baseline: Part, reported: Part) -> Bool {
   (every drift in report {
     if avoids_lookalikes(baseline, reported, drift.steps) { is_real(drift, baseline, reported) }
@@ -34,7 +35,7 @@ pub spec fn is_right_elsewhere(report: [Drift], baseline: Part, reported: Part) 
     }
 }
 
-// The path doesn't go through a Map that has lookalike keys on either side.
+// The path doesn't go through a Map or a Set that has lookalikes on either side.
 pub spec fn avoids_lookalikes(baseline: Part, reported: Part, steps: [Step]) -> Bool {
   claim result or baseline.value is :group(_, _) or reported.value is :group(_, _)
 
@@ -45,7 +46,7 @@ pub spec fn avoids_lookalikes(baseline: Part, reported: Part, steps: [Step]) -> 
 }
 
 spec fn is_numbered(part: Part) -> Bool {
-  part.value is :group(:map, entries)
+  part.value is :group(:map | :set, entries)
     and any step, _ in entries { step is :key(key) and key.ends_with(" #2") }
 }
 
@@ -107,7 +108,8 @@ fn pair_up(baseline: Part, edit reported: Part) {
 }
 
 fn has_lookalikes(part: Part) -> Bool {
-  part.value is :group(:map, entries) and entries.any((step, _) => repeated_key(step) is not none)
+  part.value is :group(:map | :set, entries)
+    and entries.any((step, _) => repeated_key(step) is not none)
 }
 
 // The key's text, if this is the second entry to have it. No key prints with this ending by itself,

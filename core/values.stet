@@ -26,10 +26,25 @@ pub type Places = Int where 0 <= it <= 18
 pub type Shape = record | list | map | set | case(Text)
 
 // The way from a group to one of its parts. A part that has no name, as in a tuple, goes by its
-// position, so the first is the field "0". A key, or a member of a Set, is given as it prints.
+// position, so the first is the field "0". A key is given as it prints, and a member of a Set as
+// its `exact_parts` do.
 pub type Step = field(Text) | index(Size) | key(Text) | case_field(case: Text, name: Text)
 
 pub data Part { value: Value, tolerance: Tolerance }
+
+// Leaves out each part that has a margin or spellings, at any depth. Two values can match only if
+// what's left of them is the same.
+pub fn exact_parts(value: Value) -> Value {
+  :group(shape, parts) = value else return value
+  var kept = Map<Step, Part>()
+  for step, part in parts {
+    if part.tolerance is :exact {
+      kept[step] = Part { value: exact_parts(part.value), tolerance: :exact }
+    }
+  }
+
+  :group(shape, kept)
+}
 
 Tolerance is Shown {
   fn text(self) -> Text {
@@ -78,7 +93,7 @@ fn group_text(shape: Shape, parts: Map<Step, Part>) -> Text {
     entries.push(match step {
       :field(name) | :case_field(_, name) => "{name}: {part.value}"
       :index(_) => "{part.value}"
-      :key(key) => if shape is :set { key } else { "{key}: {part.value}" }
+      :key(key) => if shape is :set { "{part.value}" } else { "{key}: {part.value}" }
     })
   }
 

@@ -35,22 +35,31 @@ Map<K: Settings + Key, V: Settings> is Settings {
   contents = V.contents
   fn to_value(self, tolerance: Tolerance) -> Value {
     var parts = Map<Step, Part>(), seen = Map<Text, Int>()
-    for key, value in self { parts[key_step(key, edit seen)] = to_part(value, tolerance) }
+    for key, value in self {
+      parts[key_step(key.to_value(:exact), edit seen)] = to_part(value, tolerance)
+    }
+
     :group(:map, parts)
   }
 }
 
+// A member goes by the parts of it that have to be exact, so that the rest may stray.
 Set<T: Settings + Key> is Settings {
   fn to_value(self, _tolerance: Tolerance) -> Value {
     var parts = Map<Step, Part>(), seen = Map<Text, Int>()
-    for member in self { parts[key_step(member, edit seen)] = to_part(member, :exact) }
+    for member in self {
+      part = to_part(member, :exact)
+      step = key_step(values.exact_parts(part.value), edit seen)
+      parts[step] = part
+    }
+
     :group(:set, parts)
   }
 }
 
-// Keys that differ only in a skipped field print alike. They're numbered, so that none is lost.
-fn key_step(key: any Settings, edit seen: Map<Text, Int>) -> Step {
-  text = "{key.to_value(:exact)}"
+// Keys that print alike are numbered, so that none is lost.
+fn key_step(key: Value, edit seen: Map<Text, Int>) -> Step {
+  text = "{key}"
   edit count = seen.get_or_insert(text, 0)
   count += 1
   pairing.numbered_key(text, count)

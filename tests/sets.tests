@@ -21,6 +21,40 @@ test "a member's field is held to its own margin" {
     == ["radios[\{channel: 6}].power: baseline 20, reported 23 (±2)"]
 }
 
+test "members that share their exact fields are paired, whatever their order" {
+  baseline = [radio(6, 10), radio(6, 20), radio(11, 20)]
+  expect lines(baseline, [radio(11, 19), radio(6, 21), radio(6, 8)]).is_empty()
+  expect lines(baseline, [radio(11, 19), radio(6, 24), radio(6, 8)])
+    == ["radios[\{channel: 6} #2].power: baseline 20, reported 24 (±2)"]
+}
+
+test "one member can't stand in for two" {
+  expect lines([radio(6, 20), radio(6, 21)], [radio(6, 21)])
+    == ["radios[\{channel: 6}]: baseline \{channel: 6, power: 20}, reported missing (exact)"]
+}
+
+test "a member whose exact field changes is lost, and another is gained" {
+  expect lines([radio(6, 20)], [radio(7, 20)]) == [
+    "radios[\{channel: 6}]: baseline \{channel: 6, power: 20}, reported missing (exact)",
+    "radios[\{channel: 7}]: baseline missing, reported \{channel: 7, power: 20} (exact)",
+  ]
+}
+
+data Site { unit: Unit<Radio>? = none, loads: Map<Radio, Int> = Map() }
+
+test "a whole Set prints its members in full" {
+  [drift] = compare(Site {}, Site { unit: unit([radio(6, 20), radio(6, 21)]) })
+    else panic("expected one drift")
+  expect "{drift.reported}" == "\{radios: \{\{channel: 6, power: 20}, \{channel: 6, power: 21}}}"
+}
+
+fn loaded(power: Int) -> Site { Site { loads: Map.of_pairs([(radio(6, power), 1)]) } }
+
+test "a Map's key has to be exact, even in a field that has a margin" {
+  expect compare(loaded(20), loaded(21)).map(drift => drift.path())
+    == ["loads[\{channel: 6, power: 20}]", "loads[\{channel: 6, power: 21}]"]
+}
+
 // There are few values, so that generated members are often equal or close.
 type Level = Int where 0 <= it <= 2
 type Word = Text where it == "" or it == "on" or it == "ON"
