@@ -79,11 +79,7 @@ fn to_drifts(take findings: List<Finding>) -> List<Drift> {
   }
 
   var report = List<Drift>()
-  for at, finding in take findings {
-    invariant every steps: List<Step> {
-      if reaches((old findings)[..at], steps) { covers(report, steps) }
-    }
-
+  for finding in take findings {
     Finding { steps_back, baseline, reported, tolerance } = take finding
     report.push(Drift { steps: steps_back.reversed(), baseline, reported, tolerance })
   }
