@@ -96,3 +96,20 @@ refuses_field ':spellings(["1"])' 'Map<Text, Int>' 'Map()'
 refuses 'type Mode = x(Int, Text) | y
 Mode is Settings { x as :within(2) }
 data Unit { mode: Mode }' 'mode: :y' "$margin"
+
+radio='data Radio { channel: u8, power: Int }
+Radio is Settings { power as :within(2) }'
+
+port='data Port { name: Text, slot: Int }
+Port is Settings { name as :spellings(["eth0", "Ethernet0"]) }'
+
+# The message for a key in which $1 declares a tolerance.
+in_key() { echo "A Map's key can't have a tolerance, and \`$1\` declares one."; }
+
+refuses "$radio
+data Unit { loads: Map<Radio, Int> }" \
+  'loads: Map.of_pairs([(Radio { channel: 6, power: 20 }, 1)])' "$(in_key power)"
+
+refuses "$port
+data Unit { loads: Map<Port, Int> }" \
+  'loads: Map.of_pairs([(Port { name: "eth0", slot: 1 }, 1)])' "$(in_key name)"
