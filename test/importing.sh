@@ -113,3 +113,85 @@ data Unit { loads: Map<Radio, Int> }" \
 refuses "$port
 data Unit { loads: Map<Port, Int> }" \
   'loads: Map.of_pairs([(Port { name: "eth0", slot: 1 }, 1)])' "$(in_key name)"
+
+# These hold a Radio. A Chain and a Tree also hold themselves, ahead of it.
+holders="$radio
+data Holder<T> { first: Int, held: T }
+type Choice<T> = nothing | both(Int, T)
+type Loud = Radio where it.power > 10
+type Spare = distinct Radio
+data Chain { next: List<Chain>, radio: Radio }
+type Tree = branch(List<Tree>) | leaf(Radio)"
+
+# The tolerance may be anywhere in the key, even behind a type that's much like one without any.
+for key in 'Radio' 'Radio?' 'Radio??' 'List<Radio>' '[Radio]' '[Radio; 2]' '(Radio, Int)' \
+  '(Int, Radio)' 'Box<Radio>' 'Frozen<Radio>' 'Loud' 'Spare' 'Holder<Radio>' 'Choice<Radio>' \
+  'Chain' 'Tree' '(Holder<Int>, Holder<Radio>)' '(Choice<(Int, Int)>, Choice<(Int, Radio)>)' \
+  '(Box<Int>, Box<Radio>)' 'Holder<Holder<Choice<List<(Int, Box<Spare>?)>>>>'
+do
+  refuses "$holders
+data Unit { x: Map<$key, Int> }" 'x: Map()' "$(in_key power)"
+done
+
+# The Map may be anywhere in the record, and needn't be there in either value.
+for place in 'Loads' 'List<Loads>' '[Loads; 2]' '(Int, Loads)' 'Box<Loads>' 'Holder<Loads>' \
+  'Choice<Loads>' 'Map<Int, Loads>' 'List<Map<(Int, Radio?), Int>>'
+do
+  refuses "$holders
+type Loads = Map<Radio, Int>
+data Unit { x: $place? }" 'x: none' "$(in_key power)"
+done
+
+# It may be any tolerance, on a field or on a case.
+refuses_in_key() {
+  refuses "data Name { first: Int, x: $2 }
+Name is Settings { x as $1 }
+data Unit { loads: Map<Name, Int> }" 'loads: Map()' "$(in_key x)"
+
+  refuses "type Name = first | x($2)
+Name is Settings { x as $1 }
+data Unit { loads: List<Map<Name, Int>>? }" 'loads: none' "$(in_key x)"
+}
+
+refuses_in_key ':within(50)' 'Int'
+refuses_in_key ':within(0)' 'List<u8>'
+refuses_in_key ':spellings(["on", "ON"])' 'Text?'
+
+# The declarations $1 have to build, and the Unit $3 mustn't have drifted from the Unit $2.
+accepts() {
+  build "$1" "$2" "$3" || { cat log; exit 1; }
+  report=$(tmp/app)
+  test -z "$report" || { echo "$report"; exit 1; }
+}
+
+# What's skipped isn't compared, whether it's the Map, what holds the Map, or a part of the key.
+accepts "$radio
+data Unit { loads: Map<Radio, Int> }
+Unit is Settings { skip loads }" \
+  'loads: Map.of_pairs([(Radio { channel: 6, power: 20 }, 1)])' 'loads: Map()'
+
+accepts "$radio
+data Rack { loads: Map<Radio, Int> }
+Rack is Settings { loads as :within(1) }
+data Unit { rack: Rack? }
+Unit is Settings { skip rack }" 'rack: Rack { loads: Map() }' 'rack: none'
+
+accepts "$radio
+data Bay { bank: Int, radio: Radio }
+Bay is Settings { skip radio }
+data Unit { loads: Map<Bay, Int> }" \
+  'loads: Map.of_pairs([(Bay { bank: 1, radio: Radio { channel: 6, power: 20 } }, 1)])' \
+  'loads: Map.of_pairs([(Bay { bank: 1, radio: Radio { channel: 7, power: 30 } }, 1)])'
+
+# A key may say that it's exact, and may hold itself. The Map's own tolerance is for its values.
+accepts 'data Name { n: Int, rest: List<Name>, tree: Tree }
+Name is Settings { n as :exact }
+type Tree = leaf(Int) | branch(List<Tree>)
+Tree is Settings { leaf as :exact }
+data Unit { loads: Map<Name, Int> }
+Unit is Settings { loads as :within(2) }' \
+  'loads: Map.of_pairs([(Name { n: 1, rest: [], tree: :leaf(1) }, 1)])' \
+  'loads: Map.of_pairs([(Name { n: 1, rest: [], tree: :leaf(1) }, 3)])'
+
+accepts 'type Nest = distinct List<Nest>
+data Unit { loads: Map<Nest, Int> }' 'loads: Map()' 'loads: Map()'
