@@ -7,16 +7,11 @@
   that any listed text passes whatever the baseline says, would hide that drift.
 - **How are lists of different lengths compared?** Here it's by position, and each item that only
   one side has is a drift of its own. So a list in another order has drifted.
-- **Should a tolerance apply inside a Map's key?** Here a key is its entry's name, so it has to be
-  exact. If a key's field has a margin of 2 and strays by 1, one entry is reported as lost and
-  another as gained, though SPEC.md says that such a field is never reported. Allowing the margin
-  could compare one entry's value with its neighbor's. The build could refuse such a key instead,
-  but then no record that declares a tolerance could be used as one.
 - **Should a Duration or a Moment take a margin?** Here it can't, since "whole units" wouldn't say
   which unit. So a timeout that may stray has to be kept as a number.
 
 ## Rules that must always hold
-1. A field that stays within its declared tolerance is never reported, unless it's in a Map's key.
+1. A field that stays within its declared tolerance is never reported.
 2. A field that strays beyond its tolerance is always reported, with both values and that tolerance.
 3. An absent optional field never matches one that's present but empty, in either direction.
 4. A record compared with itself, or with one that has the same values, gives an empty report.

@@ -42,6 +42,10 @@ pub trait Settings reads {
 
   // `tolerance` is that of the field that holds the value, which a list passes on to its items.
   internal to_value(self, tolerance: Tolerance) -> Value uses nothing
+
+  // Stops the build if a tolerance is declared anywhere inside this type, which is in a Map's key.
+  // `seen` names the types that were checked already, since one may hold itself.
+  internal check_in_key(edit _seen: Set<Text>) fails Refused uses nothing {}
 }
 
 // Decides which tolerances a field can have: a margin needs numbers, and spellings need text.

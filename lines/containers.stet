@@ -4,6 +4,7 @@ part of tolerance
 
 Optional<T: Settings> is Settings {
   contents = T.contents
+  fn check_in_key(edit seen: Set<Text>) { T.check_in_key(edit seen) }
   fn to_value(self, tolerance: Tolerance) -> Value {
     claim (result is :absent) == (self is none)
 
@@ -18,22 +19,26 @@ Optional<T: Settings> is Settings {
 
 List<T: Settings> is Settings {
   contents = T.contents
+  fn check_in_key(edit seen: Set<Text>) { T.check_in_key(edit seen) }
   fn to_value(self, tolerance: Tolerance) -> Value { list_value(self, tolerance) }
 }
 
 Slice<T: Settings> is Settings {
   contents = T.contents
+  fn check_in_key(edit seen: Set<Text>) { T.check_in_key(edit seen) }
   fn to_value(self, tolerance: Tolerance) -> Value { list_value(self, tolerance) }
 }
 
 Array<T: Settings, n> is Settings {
   contents = T.contents
+  fn check_in_key(edit seen: Set<Text>) { T.check_in_key(edit seen) }
   fn to_value(self, tolerance: Tolerance) -> Value { list_value(self, tolerance) }
 }
 
 Map<K: Settings + Key, V: Settings> is Settings {
   contents = V.contents
   fn to_value(self, tolerance: Tolerance) -> Value {
+    _ = is_key_checked<K>
     var parts = Map<Step, Part>(), seen = Map<Text, Int>()
     for key, value in self {
       parts[key_step(key.to_value(:exact), edit seen)] = to_part(value, tolerance)

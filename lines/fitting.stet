@@ -1,11 +1,12 @@
 // Refuses to build a program that declares a tolerance where it can't apply, such as a margin on
-// text. That field would otherwise be compared exactly, and nothing would say so.
+// text or in a Map's key. That field would otherwise be compared exactly, and nothing would say so.
 
 part of tolerance
 
 // These are worked out by the build, for each type whose code names them.
 const are_fields_checked<R: record of Settings>: Bool = check_fields<R>()
 const are_cases_checked<V: variant of Settings>: Bool = check_cases<V>()
+const is_key_checked<K: Settings>: Bool = check_key<K>()
 
 fn check_fields<R: record of Settings>() -> Bool {
   for part<F> in R {
@@ -32,6 +33,40 @@ fn check_fit(name: Str, at: Place, tolerance: Tolerance, contents: Contents) {
 
   if tolerance is :spellings(_) and contents is not :text {
     fail Refused { message: "`{name}` has spellings, which are only for text.", at }
+  }
+}
+
+// A key is its entry's name. If it could stray, `compare` would have to guess which one was meant.
+fn check_key<K: Settings>() -> Bool {
+  var seen = Set<Text>()
+  K.check_in_key(edit seen)
+  true
+}
+
+fn check_key_wrapper<W: wrapper of Settings>(edit seen: Set<Text>) {
+  if not seen.add(W.facts.full_name) { return }
+  for _part<F> in W { F.check_in_key(edit seen) }
+}
+
+fn check_key_fields<R: record of Settings>(edit seen: Set<Text>) {
+  if not seen.add(R.facts.full_name) { return }
+  for part<F> in R {
+    check_exact(part.name, part.place, part.note else :exact)
+    F.check_in_key(edit seen)
+  }
+}
+
+fn check_key_cases<V: variant of Settings>(edit seen: Set<Text>) {
+  if not seen.add(V.facts.full_name) { return }
+  for case in V {
+    check_exact(case.name, case.place, case.note else :exact)
+    for _part<F> in case { F.check_in_key(edit seen) }
+  }
+}
+
+fn check_exact(name: Str, at: Place, tolerance: Tolerance) {
+  if tolerance is not :exact {
+    fail Refused { message: "A Map's key can't have a tolerance, and `{name}` declares one.", at }
   }
 }
 

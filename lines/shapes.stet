@@ -10,6 +10,7 @@ every Decimal is Settings {
 // A refined or distinct type, a Box or a Frozen is compared as what's inside it.
 every wrapper of Settings is Settings {
   contents = wrapped_contents<Self>()
+  fn check_in_key(edit seen: Set<Text>) { check_key_wrapper<Self>(edit seen) }
   fn to_value(self, tolerance: Tolerance) -> Value {
     for part in Self { return self[part].to_value(tolerance) }
     panic("a wrapper has one part")
@@ -24,10 +25,12 @@ every FromText is Settings {
 
 every record of Settings is Settings {
   contents = record_contents<Self>()
+  fn check_in_key(edit seen: Set<Text>) { check_key_fields<Self>(edit seen) }
   fn to_value(self, tolerance: Tolerance) -> Value { record_value(self, tolerance) }
 }
 
 every variant of Settings is Settings {
+  fn check_in_key(edit seen: Set<Text>) { check_key_cases<Self>(edit seen) }
   fn to_value(self, _tolerance: Tolerance) -> Value {
     _ = are_cases_checked<Self>
     match self {

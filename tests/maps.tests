@@ -104,3 +104,16 @@ test "keys that print alike don't hide each other" {
     "loads[\{bank: 1} #2]: baseline 2, reported 4 (exact)",
   ]
 }
+
+data Radio { channel: u8, power: Int }
+Radio is Settings { power as :within(2) }
+data Shelf { loads: Map<Slot, Radio> }
+
+fn shelf(serial: Int, power: Int) -> Shelf {
+  Shelf { loads: Map.of_pairs([(Slot { bank: 1, serial }, Radio { channel: 6, power })]) }
+}
+
+test "a key's skipped field may change, and its value keeps its own tolerances" {
+  expect lines(shelf(1, 20), shelf(2, 23))
+    == ["loads[\{bank: 1}].power: baseline 20, reported 23 (±2)"]
+}

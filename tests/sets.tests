@@ -40,7 +40,7 @@ test "a member whose exact field changes is lost, and another is gained" {
   ]
 }
 
-data Site { unit: Unit<Radio>? = none, loads: Map<Radio, Int> = Map() }
+data Site { unit: Unit<Radio>? = none }
 
 test "a whole Set prints its members in full" {
   [drift] = compare(Site {}, Site { unit: unit([radio(6, 20), radio(6, 21)]) })
@@ -48,11 +48,12 @@ test "a whole Set prints its members in full" {
   expect "{drift.reported}" == "\{radios: \{\{channel: 6, power: 20}, \{channel: 6, power: 21}}}"
 }
 
-fn loaded(power: Int) -> Site { Site { loads: Map.of_pairs([(radio(6, power), 1)]) } }
+data Port { name: Text, slot: Int }
+Port is Settings { name as :spellings(["eth0", "Ethernet0"]) }
 
-test "a Map's key has to be exact, even in a field that has a margin" {
-  expect compare(loaded(20), loaded(21)).map(drift => drift.path())
-    == ["loads[\{channel: 6, power: 20}]", "loads[\{channel: 6, power: 21}]"]
+test "a member's field may take any of its spellings" {
+  baseline = unit([Port { name: "eth0", slot: 1 }])
+  expect compare(baseline, unit([Port { name: "Ethernet0", slot: 1 }])).is_empty()
 }
 
 // There are few values, so that generated members are often equal or close.
