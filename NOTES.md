@@ -1,14 +1,7 @@
 # Notes
 
 ## Open questions
-- **Does the baseline have to be one of the accepted spellings?** SPEC.md doesn't say. Here the set
-  lists ways to write one value, so two different texts match only if both are in it. With the
-  spellings "on" and "ON", a baseline of "off" and a report of "on" is a drift. The other reading,
-  that any listed text passes whatever the baseline says, would hide that drift.
-- **How are lists of different lengths compared?** Here it's by position, and each item that only
-  one side has is a drift of its own. So a list in another order has drifted.
-- **Should a Duration or a Moment take a margin?** Here it can't, since "whole units" wouldn't say
-  which unit. So a timeout that may stray has to be kept as a number.
+None.
 
 ## Rules that must always hold
 1. A field that stays within its declared tolerance is never reported.
@@ -16,8 +9,14 @@
 3. An absent optional field never matches one that's present but empty, in either direction.
 4. A record compared with itself, or with one that has the same values, gives an empty report.
 5. Every reported path names a field that exists in the record's type.
+6. Pairing lookalikes never loses, repeats or alters an entry.
 
 ## Other rules
+- Two different texts match only if both are accepted spellings. With the spellings "on" and "ON",
+  a baseline of "off" and a report of "on" is a drift.
+- A list is compared by position, so one in another order has drifted. Each item that only one side
+  has is a drift of its own.
+- A Duration or a Moment takes no margin, so a timeout that may stray has to be kept as a number.
 - An optional record or list that only one side has is one drift, at that field. So is a variant
   whose case changed.
 - A present optional that holds none doesn't match an absent one.
