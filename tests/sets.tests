@@ -28,6 +28,28 @@ test "members that share their exact fields are paired, whatever their order" {
     == ["radios[\{channel: 6} #2].power: baseline 20, reported 24 (±2)"]
 }
 
+test "every member may stray, though leaving most unchanged would take just one drift" {
+  baseline = [10, 12, 14, 16].map(power => radio(6, power))
+  expect lines(baseline, [18, 16, 14, 12].map(power => radio(6, power))).is_empty()
+}
+
+// Radios whose powers are a margin apart, and have all risen by `rise`.
+fn ladder(size: Size, rise: Int) -> List<Radio> {
+  List.filled_by(size, i => radio(6, 2 * i + rise))
+}
+
+test "that's so however many members there are" {
+  for size in List.filled_by(40, i => i + 1) + [70, 300, 600] {
+    for rise in [-2, 2] {
+      expect lines(ladder(size, 0), ladder(size, rise).reversed()).is_empty()
+
+      // With one more on either side, that one is the only drift.
+      longer = ladder(size, rise).reversed() + [radio(6, 9000)]
+      expect lines(ladder(size, 0), longer).size == 1 and lines(longer, ladder(size, 0)).size == 1
+    }
+  }
+}
+
 test "one member can't stand in for two" {
   expect lines([radio(6, 20), radio(6, 21)], [radio(6, 21)])
     == ["radios[\{channel: 6}]: baseline \{channel: 6, power: 20}, reported missing (exact)"]
