@@ -89,6 +89,25 @@ test "hundreds of entries are paired" {
     == ["loads[\{bank: true} #8]: baseline 7, reported -1 (exact)"]
 }
 
+// Each side has loads of its own, and the two have some in common, all in any order.
+test "each load that only one side has is reported once, however many there are" (seed: u64) {
+  var rng = random.new(seed), a = List<Int>(), b = List<Int>(), unshared = List<Text>()
+  sides = List.filled_by(3, _ => rng.below(1 << rng.below(8)))
+  for side, size in sides {
+    for load in side * 1000..side * 1000 + size {
+      if side != 0 { a.push(load) }
+      if side != 1 { b.push(load) }
+      if side != 2 { unshared.push("{load}") }
+    }
+  }
+
+  rng.shuffle(edit a)
+  rng.shuffle(edit b)
+  report = compare(one_bank<Int>(a), one_bank<Int>(b))
+  values = report.flat_map(drift => ["{drift.baseline}", "{drift.reported}"].list())
+  expect values.filter(value => value != "missing").sorted() == unshared.sorted()
+}
+
 data Hub { level: Int, ports: Map<Slot, Hub> = Map() }
 
 fn hub(ports: [Hub]) -> Hub { Hub { level: 0, ports: one_bank<Hub>(ports).loads } }

@@ -55,6 +55,14 @@ test "one member can't stand in for two" {
     == ["radios[\{channel: 6}]: baseline \{channel: 6, power: 20}, reported missing (exact)"]
 }
 
+test "each member that's gained has a line of its own" {
+  reported = [30, 31, 32, 33, 34, 35, 36, 37, 20].map(power => radio(6, power))
+  expect lines([radio(6, 20)], reported) == List.filled_by(8, i => {
+    gained = "\{channel: 6, power: {30 + i}}"
+    "radios[\{channel: 6} #{2 + i}]: baseline missing, reported {gained} (exact)"
+  })
+}
+
 test "a member whose exact field changes is lost, and another is gained" {
   expect lines([radio(6, 20)], [radio(7, 20)]) == [
     "radios[\{channel: 6}]: baseline \{channel: 6, power: 20}, reported missing (exact)",
