@@ -25,6 +25,7 @@ pub type Part = values.Part
 pub fn compare<R: record of Settings>(baseline: R, reported: R) -> List<Drift> {
   spec found = pairing.paired(snapshot(baseline), snapshot(reported))
 
+  claim pairing.is_renumbering(snapshot(baseline), snapshot(reported), found)
   claim every drift in result { drifts.is_real(drift, snapshot(baseline), found) }
   claim drifts.is_complete(result, snapshot(baseline), found)
   claim pairing.is_right_elsewhere(result, snapshot(baseline), snapshot(reported))

@@ -9,8 +9,18 @@ import ./values { Part, Step }
 
 // The step to the entry that's `number`th, from 1, of those whose keys print as `text`.
 pub fn numbered_key(text: Str, number: Int) -> Step {
+  claim if number >= 1 and unnumbered(text) == text { is_named(result, text) }
+
   :key(if number == 1 { text } else { "{text} #{number}" })
 }
+
+// A key's text, without its number. No key prints with such an ending by itself, as text is quoted.
+fn unnumbered(key: [u8]) -> [u8] {
+  at = key.find_last_where(byte => not byte.is_digit()) else return key
+  if at > 0 and key[at - 1] == ' ' and key[at] == '#' { key[..at - 1] } else { key }
+}
+
+spec fn is_named(step: Step, text: [u8]) -> Bool { step is :key(key) and unnumbered(key) == text }
 
 // Pairs the lookalike keys, and then lists the drifts.
 pub fn drifts_once_paired(baseline: Part, take reported: Part) -> List<Drift> {
@@ -20,6 +30,36 @@ pub fn drifts_once_paired(baseline: Part, take reported: Part) -> List<Drift> {
   claim if identical(baseline, reported) { result.is_empty() }
 
   drifts_between(baseline, paired(baseline, reported))
+}
+
+// `after` has each entry of `before` once, in the same order and with the same values, at every
+// depth. Only the numbers of lookalikes may differ.
+pub spec fn is_renumbering(baseline: Part, before: Part, after: Part) -> Bool {
+  if identical(before, after) { return true }
+
+  baseline.value is :group(_, expected)
+    and before.value is :group(shape, entries)
+    and after.value is :group(new_shape, moved)
+    and new_shape == shape
+    and after.tolerance == before.tolerance
+    and moved.size == entries.size
+    and every i, was in entries.entry_list() {
+      now = moved.entry_list()[i]
+      may_move(was.key, now.key, expected, entries)
+        and is_renumbering(inner(baseline, now.key), was.value, now.value)
+    }
+}
+
+// An entry keeps its step, unless it has lookalikes, and then only its number may change.
+spec fn may_move(from: Step, to: Step, expected: Map<Step, Part>, found: Map<Step, Part>) -> Bool {
+  from == to
+    or (from is :key(key)
+      and is_named(to, unnumbered(key))
+      and (is_repeated(unnumbered(key), expected) or is_repeated(unnumbered(key), found)))
+}
+
+spec fn is_repeated(text: [u8], entries: Map<Step, Part>) -> Bool {
+  any step, _ in entries { step is :key(key) and key.bytes == text + " #2" }
 }
 
 // Outside the Maps and Sets that have lookalikes, the report is what it would be with no pairing.
@@ -74,6 +114,7 @@ spec fn inner(part: Part, step: Step) -> Part {
 
 // Returns `reported`, with its lookalike keys renumbered to give the fewest drifts from `baseline`.
 pub fn paired(baseline: Part, take reported: Part) -> Part {
+  claim is_renumbering(baseline, reported, result)
   claim keeps_the_rest(baseline, reported, result)
   claim if identical(baseline, reported) { identical(result, reported) }
 
@@ -83,6 +124,7 @@ pub fn paired(baseline: Part, take reported: Part) -> Part {
 }
 
 fn pair_up(baseline: Part, edit reported: Part) {
+  claim is_renumbering(baseline, old reported, reported)
   claim keeps_the_rest(baseline, old reported, reported)
   claim if identical(baseline, old reported) { identical(reported, old reported) }
 
@@ -93,6 +135,12 @@ fn pair_up(baseline: Part, edit reported: Part) {
     if needs_renumbering { found = renumbered(expected, found) }
     spec before = found
     for step, edit part in found {
+      invariant found.size == before.size
+      invariant every i, was in before.entry_list() {
+        now = found.entry_list()[i]
+        now.key == was.key and is_renumbering(inner(baseline, was.key), was.value, now.value)
+      }
+
       invariant every key: Step { found.has(key) == before.has(key) }
       invariant every key, was in before {
         found.get(key) is some(now)
@@ -112,16 +160,36 @@ fn has_lookalikes(part: Part) -> Bool {
     and entries.any((step, _) => repeated_key(step) is not none)
 }
 
-// The key's text, if this is the second entry to have it. No key prints with this ending by itself,
-// since text is quoted.
+// The key's text, if this is the second entry to have it.
 fn repeated_key(step: Step) -> Str? {
   :key(key) = step else return none
   key.strip_suffix(" #2")
 }
 
-fn renumbered(expected: Map<Step, Part>, found: Map<Step, Part>) -> Map<Step, Part> {
+fn renumbered(expected: Map<Step, Part>, take found: Map<Step, Part>) -> Map<Step, Part> {
+  claim result.size == found.size
+  claim every i, entry in found.entry_list() {
+    may_move(entry.key, result.entry_list()[i].key, expected, found)
+      and identical(entry.value, result.entry_list()[i].value)
+  }
+
   pairs = best_pairs(expected, found)
-  Map.of_pairs(found.map((step, part) => (pairs.get(step)?.step else step, part)))
+  spec entries = found.entry_list()
+  var moved = Map<Step, Part>()
+  for i, (step, part) in take found.into_list() {
+    invariant moved.size == i
+    invariant every j, entry in moved.entry_list() {
+      entry.key == (pairs.get(entries[j].key)?.step else entries[j].key)
+        and identical(entry.value, entries[j].value)
+    }
+
+    prove step == entries[i].key and (old found).has(step)
+    prove every j in 0..i { entries[j].key != step and (old found).has(entries[j].key) }
+    prove not moved.has(pairs.get(step)?.step else step)
+    moved[pairs.get(step)?.step else step] = part
+  }
+
+  moved
 }
 
 // How two parts differ, once the lookalikes inside them are paired.
@@ -161,29 +229,121 @@ fn distance_between(baseline: Part, reported: Part) -> Distance {
 
 // Has a Pair for each of the lookalike entries in `found`.
 fn best_pairs(expected: Map<Step, Part>, found: Map<Step, Part>) -> Map<Step, Pair> {
-  var pairs = Map<Step, Pair>()
-  for key in Set<Text>.of((expected.keys() + found.keys()).filter_map(step => repeated_key(step))) {
-    for index, pair in pairs_for(key, lookalikes(key, expected), lookalikes(key, found)) {
-      pairs[numbered_key(key, index + 1)] = pair
+  claim every step, pair in result { may_move(step, pair.step, expected, found) }
+  claim are_apart(result, found)
+
+  var keys = Set<Text>(), pairs = Map<Step, Pair>()
+  add_repeated_keys(expected, edit keys)
+  add_repeated_keys(found, edit keys)
+  for key in keys {
+    invariant every step, pair in pairs { may_move(step, pair.step, expected, found) }
+    invariant are_apart(pairs, found)
+    invariant every step, pair in pairs {
+      every text in keys {
+        if _rest.has(text) { not is_named(step, text) and not is_named(pair.step, text) }
+      }
     }
+
+    add_pairs(key, expected, found, edit pairs)
   }
 
   pairs
 }
 
-fn lookalikes(key: Str, entries: Map<Step, Part>) -> List<read Part> {
-  from entries
-
-  var parts = List<read Part>()
-  for number in 1..=entries.size {
-    part = entries.get(numbered_key(key, number)) else break
-    parts.push(part)
+// No two entries move to one place, and none moves onto an entry that stays.
+spec fn are_apart(pairs: Map<Step, Pair>, found: Map<Step, Part>) -> Bool {
+  every step, pair in pairs {
+    (pairs.has(pair.step) or not found.has(pair.step))
+      and every other, other_pair in pairs { step == other or pair.step != other_pair.step }
   }
-
-  parts
 }
 
-fn pairs_for(key: Str, expected: [read Part], found: [read Part]) -> List<Pair> {
+fn add_repeated_keys(entries: Map<Step, Part>, edit keys: Set<Text>) {
+  claim every key in keys { (old keys).has(key) or is_repeated(key, entries) }
+
+  for step, _ in entries {
+    if repeated_key(step) is some(key) { keys.add(key) }
+  }
+}
+
+// Adds a Pair for each entry of `found` whose key prints as `key`.
+fn add_pairs(
+  key: Str,
+  expected: Map<Step, Part>,
+  found: Map<Step, Part>,
+  edit pairs: Map<Step, Pair>,
+) {
+  proved require are_apart(pairs, found)
+  proved require every step, pair in pairs {
+    not is_named(step, key) and not is_named(pair.step, key)
+  }
+
+  claim are_apart(pairs, found)
+  claim every step, pair in pairs {
+    (old pairs).get(step) == pair or (is_named(step, key) and is_named(pair.step, key))
+  }
+
+  alike = lookalikes(key, expected, found)
+  new_pairs = pairs_for(alike.steps, alike.expected, alike.found)
+  spec before = pairs
+  spec all = new_pairs
+  for row, pair in take new_pairs {
+    invariant every step, was in before { pairs.get(step) == was }
+    invariant every i in 0..row { pairs.get(alike.steps[alike.places[i]]) == all[i] }
+    invariant every step, _ in pairs {
+      before.has(step) or any i in 0..row { step == alike.steps[alike.places[i]] }
+    }
+
+    pairs[alike.steps[alike.places[row]]] = pair
+  }
+}
+
+// The entries of the two sides whose keys print as one text.
+data Lookalikes {
+  steps: List<Step> = [],  // Those that either side has, in the order of their numbers.
+  expected: List<read Part> = [],
+  found: List<read Part> = [],
+  places: List<Size> = [],  // Where each of `found` is in `steps`.
+}
+
+fn lookalikes(key: Str, expected: Map<Step, Part>, found: Map<Step, Part>) -> Lookalikes {
+  from expected, found
+  require unnumbered(key) == key
+  claim result.steps.all_distinct(step => step)
+  claim every step in result.steps { is_named(step, key) }
+  claim result.places.size == result.found.size
+  claim every place in result.places {
+    place < result.steps.size and found.has(result.steps[place])
+  }
+
+  claim result.places.all_distinct(place => place)
+  claim every place, step in result.steps {
+    if found.has(step) { result.places.has(place) }
+  }
+
+  var alike = Lookalikes {}
+  for place in 0..expected.size + found.size {
+    step = numbered_key(key, place + 1)
+    if expected.get(step) is some(part) { alike.expected.push(part) }
+    if found.get(step) is some(part) {
+      alike.found.push(part)
+      alike.places.push(place)
+    } else if alike.expected.size <= place {
+      break
+    }
+
+    alike.steps.push(step)
+  }
+
+  alike
+}
+
+// Moves each of `found` to one of `steps`, which begins with those of `expected`.
+fn pairs_for(steps: [Step], expected: [read Part], found: [read Part]) -> List<Pair> {
+  claim result.size == found.size
+  claim every pair in result { steps.has(pair.step) }
+  claim if steps.all_distinct(step => step) { result.all_distinct(pair => pair.step) }
+
   // One drift outweighs a change in every pair, so changes only settle ties.
   drift_cost = min(expected.size, found.size) + 1
   var costs = List<u32>()
@@ -196,7 +356,7 @@ fn pairs_for(key: Str, expected: [read Part], found: [read Part]) -> List<Pair> 
 
   var pairs = List<Pair>()
   for row, place in best_places(found.size, expected.size, costs) {
-    var pair = Pair { step: numbered_key(key, place + 1), distance: none }
+    var pair = Pair { step: steps[place], distance: none }
     if place < expected.size {
       cost = Int(costs[row * expected.size + place])
       pair.distance = Distance { drifts: cost / drift_cost, is_changed: cost % drift_cost != 0 }
@@ -211,10 +371,18 @@ fn pairs_for(key: Str, expected: [read Part], found: [read Part]) -> List<Pair> 
 // For each row of `costs`, the column that it's paired with. Rows that are left over get the places
 // after the last column. They're paired in order unless another way costs less.
 fn best_places(rows: Size, columns: Size, costs: [u32]) -> List<Int> {
-  var places = List<Int>(), spare: Int = columns, saved = 0
+  claim result.size == rows
+  claim result.all_distinct(place => place)
+
+  var places = List<Int>(), spare: Int = columns, saved = 0, is_taken = List.filled(columns, false)
   for row, column in graph.min_cost_assignment(rows, columns, costs) {
+    invariant spare >= columns and places.all_distinct(place => place)
+    invariant every place in places { 0 <= place < spare and (place >= columns or is_taken[place]) }
+
     if row < columns { saved += costs[row * columns + row] }
     if column is some(place) {
+      // The solver doesn't claim this, and an entry would be lost without it.
+      if replace(edit is_taken[place], true) { panic("each column goes to just one row") }
       saved -= costs[row * columns + place]
       places.push(place)
     } else {
