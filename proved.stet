@@ -2,9 +2,9 @@
 // don't use `is_match`, so a slip there can't hide here. The package's users can't import this
 // file.
 
-import ./core/drifts { Drift, drifts_between, has_drifted, part_at }
-import ./core/pairing { avoids_lookalikes }
-import ./core/values { Part, Step }
+import ./core/drifts { Drift, drifts_between, has_drifted, is_complete, is_real, part_at }
+import ./core/pairing { avoids_lookalikes, is_renumbering, unnumbered }
+import ./core/values { Part, Step, Value }
 import ./tolerance { Settings, compare, snapshot }
 
 spec fn names(report: [Drift], steps: [Step]) -> Bool {
@@ -160,6 +160,93 @@ pub proof fn every_path_leads_somewhere(baseline: Part, reported: Part) {
   claim every drift in drifts_between(baseline, reported) {
     part_at(baseline, drift.steps).value is not :missing
       or part_at(reported, drift.steps).value is not :missing
+  }
+}
+
+spec fn is_single(part: Part) -> Bool {
+  part.value is not :group(_, _) and part.value is not :missing
+}
+
+// The two paths are the same, but for the numbers of any lookalikes.
+spec fn are_alike(a: [Step], b: [Step]) -> Bool {
+  if a.is_empty() or b.is_empty() { return a.size == b.size }
+  (a[0] == b[0] or (a[0] is :key(x) and b[0] is :key(y) and unnumbered(x) == unnumbered(y)))
+    and are_alike(a[1..], b[1..])
+}
+
+// Where pairing has moved the place that `steps` led to.
+spec fn moved(before: Part, after: Part, steps: [Step]) -> [Step] {
+  if not steps.is_empty()
+      and before.value is :group(_, was)
+      and after.value is :group(_, now)
+      and was.entry_list().find_where(entry => entry.key == steps[0]) is some(i)
+      and now.entry_list().get(i) is some(entry) {
+    return [entry.key] + moved(was.entry_list()[i].value, entry.value, steps[1..])
+  }
+
+  steps
+}
+
+proof fn keeps_each_value(baseline: Part, before: Part, after: Part, steps: [Step]) {
+  require is_renumbering(baseline, before, after)
+  require is_single(part_at(before, steps))
+  claim are_alike(steps, moved(before, after, steps))
+  claim identical(part_at(after, moved(before, after, steps)), part_at(before, steps))
+  decreases steps.size
+
+  if not steps.is_empty()
+      and before.value is :group(_, was)
+      and after.value is :group(_, now)
+      and was.entry_list().find_where(entry => entry.key == steps[0]) is some(i) {
+    entry = now.entry_list()[i]
+    prove identical(was.get(steps[0]), some(was.entry_list()[i].value))
+    prove identical(now.get(entry.key), some(entry.value))
+    keeps_each_value(
+      pairing.inner(baseline, entry.key),
+      was.entry_list()[i].value,
+      entry.value,
+      steps[1..],
+    )
+  }
+}
+
+// The drift is at this place or holds it, and has `value` there among what was reported.
+spec fn shows(drift: Drift, steps: [Step], value: Value) -> Bool {
+  whole = Part { value: drift.reported, tolerance: drift.tolerance }
+  drift.steps.is_prefix_of(steps)
+    and identical(part_at(whole, steps[drift.steps.size..]).value, value)
+}
+
+proof fn goes_by_stages(part: Part, first: [Step], rest: [Step]) {
+  claim identical(part_at(part, first + rest), part_at(part_at(part, first), rest))
+}
+
+// Each value that a unit reported, even among lookalikes, either matches the baseline's at a path
+// that's alike, or is in the report. This requires only what `compare` claims.
+pub proof fn pairing_hides_no_value(
+  baseline: Part,
+  reported: Part,
+  paired: Part,
+  report: List<Drift>,
+  steps: List<Step>,
+) {
+  spec found = part_at(reported, steps)
+  spec place = moved(reported, paired, steps)
+
+  require is_renumbering(baseline, reported, paired) and is_complete(report, baseline, paired)
+  require every drift in report { is_real(drift, baseline, paired) }
+  require is_single(found)
+
+  claim are_alike(steps, place)
+  claim not has_drifted(part_at(baseline, place), found)
+    or any drift in report { shows(drift, place, found.value) }
+
+  keeps_each_value(baseline, reported, paired, steps)
+  prove if has_drifted(part_at(baseline, place), part_at(paired, place)) { flags(report, place) }
+  prove every drift in report {
+    if drift.steps.is_prefix_of(place) { shows(drift, place, found.value) }
+  } by {
+    goes_by_stages(paired, drift.steps, place[drift.steps.size..])
   }
 }
 

@@ -15,7 +15,7 @@ pub fn numbered_key(text: Str, number: Int) -> Step {
 }
 
 // A key's text, without its number. No key prints with such an ending by itself, as text is quoted.
-fn unnumbered(key: [u8]) -> [u8] {
+pub fn unnumbered(key: [u8]) -> [u8] {
   at = key.find_last_where(byte => not byte.is_digit()) else return key
   if at > 0 and key[at - 1] == ' ' and key[at] == '#' { key[..at - 1] } else { key }
 }
@@ -107,7 +107,7 @@ spec fn keeps_the_rest(baseline: Part, before: Part, after: Part) -> Bool {
   }
 }
 
-spec fn inner(part: Part, step: Step) -> Part {
+pub spec fn inner(part: Part, step: Step) -> Part {
   if part.value is :group(_, parts) and parts.get(step) is some(found) { return found }
   Part { value: :missing, tolerance: :exact }
 }
