@@ -346,6 +346,8 @@ fn pairs_for(steps: [Step], expected: [read Part], found: [read Part]) -> List<P
 
   // One drift outweighs a change in every pair, so changes only settle ties.
   drift_cost = min(expected.size, found.size) + 1
+  prove drift_cost > expected.size or drift_cost > found.size  // No test has every size.
+
   var costs = List<u32>()
   for part in found {
     for other in expected {

@@ -65,7 +65,54 @@ test "an entry that both sides have isn't the one that's reported as lost or gai
     == ["loads[\{bank: true} #2]: baseline missing, reported \{watts: 1, volts: 0} (exact)"]
 }
 
+data Mode { word: Text }
+Mode is Settings { word as :spellings(["on", "ON"]) }
+
+test "nor is one that has a lookalike in another spelling" {
+  baseline = one_bank([Mode { word: "on" }, Mode { word: "ON" }])
+  expect lines(baseline, one_bank([Mode { word: "ON" }]))
+    == [`loads[{bank: true}]: baseline {word: "on"}, reported missing (exact)`]
+}
+
+fn expect_told_apart<T: Settings + Copy>(pair: (T, T)) {
+  baseline = one_bank<T>([pair.0, pair.1])
+  expect compare(baseline, reversed(baseline)).is_empty()
+
+  // Here both entries have changed a little too, so only the drifts can settle the pairing.
+  before = one_bank<(T, Load)>([(pair.0, Load { watts: 0 }), (pair.1, Load { watts: 0 })])
+  after = one_bank<(T, Load)>([(pair.1, Load { watts: 1 }), (pair.0, Load { watts: 1 })])
+  expect compare(before, after).is_empty()
+}
+
+type Volts = Decimal(1)
+
+test "two entries may swap, whichever kind of value tells them apart" (
+  flags: (Bool, Bool),
+  amounts: (Volts, Volts),
+  ratios: (F32, F32),
+  timeouts: (Duration, Duration),
+  times: (Moment, Moment),
+  options: (Bool???, Bool???),
+) {
+  expect_told_apart(flags)
+  expect_told_apart(amounts)
+  expect_told_apart(ratios)
+  expect_told_apart(timeouts)
+  expect_told_apart(times)
+  expect_told_apart(options)
+}
+
+test "an entry is paired with the nearest, however far that has drifted" {
+  size = each(1, 10, 100, 1000, 70_000)
+  baseline = one_bank([List.filled(size + 1, 1), List.filled(size, 1)])
+  expect compare(baseline, one_bank([List<Int>()])).size == size + 1
+}
+
 test "entries are paired in order if no other way is better" {
+  expect lines(one_bank<List<Int>>([[5], []]), one_bank<List<Int>>([[1]])) == [
+    "loads[\{bank: true}][0]: baseline 5, reported 1 (exact)",
+    "loads[\{bank: true} #2]: baseline [], reported missing (exact)",
+  ]
   expect compare(one_bank<Int>([30, 10, 20]), one_bank<Int>([31, 11, 21]))
       .map(drift => "{drift.baseline} {drift.reported}")
     == ["30 31", "10 11", "20 21"]

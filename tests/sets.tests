@@ -50,6 +50,11 @@ test "that's so however many members there are" {
   }
 }
 
+test "members are paired on every channel, however many there are" {
+  baseline = List.filled_by(768, i => radio(u8(i % 256), i))
+  expect lines(baseline, baseline.reversed()).is_empty()
+}
+
 test "one member can't stand in for two" {
   expect lines([radio(6, 20), radio(6, 21)], [radio(6, 21)])
     == ["radios[\{channel: 6}]: baseline \{channel: 6, power: 20}, reported missing (exact)"]
