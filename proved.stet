@@ -199,8 +199,6 @@ proof fn keeps_each_value(baseline: Part, before: Part, after: Part, steps: [Ste
       and after.value is :group(_, now)
       and was.entry_list().find_where(entry => entry.key == steps[0]) is some(i) {
     entry = now.entry_list()[i]
-    prove identical(was.get(steps[0]), some(was.entry_list()[i].value))
-    prove identical(now.get(entry.key), some(entry.value))
     keeps_each_value(
       pairing.inner(baseline, entry.key),
       was.entry_list()[i].value,

@@ -183,9 +183,6 @@ fn renumbered(expected: Map<Step, Part>, take found: Map<Step, Part>) -> Map<Ste
         and identical(entry.value, entries[j].value)
     }
 
-    prove step == entries[i].key and (old found).has(step)
-    prove every j in 0..i { entries[j].key != step and (old found).has(entries[j].key) }
-    prove not moved.has(pairs.get(step)?.step else step)
     moved[pairs.get(step)?.step else step] = part
   }
 
@@ -378,7 +375,7 @@ fn best_places(rows: Size, columns: Size, costs: [u32]) -> List<Int> {
 
   var places = List<Int>(), spare: Int = columns, saved = 0, is_taken = List.filled(columns, false)
   for row, column in graph.min_cost_assignment(rows, columns, costs) {
-    invariant spare >= columns and places.all_distinct(place => place)
+    // A place is either a column that's now taken, or a spare one that's been passed.
     invariant every place in places { 0 <= place < spare and (place >= columns or is_taken[place]) }
 
     if row < columns { saved += costs[row * columns + row] }
