@@ -1,7 +1,10 @@
 # Notes
 
 ## Open questions
-None.
+- **Should a `FromText` type be allowed to hold a record that declares a tolerance?** It's compared
+  as one text, and the package can't see its fields. So if it holds a Radio whose power has a margin
+  and prints that power, a change of 1 is a change of text and is reported, as a field or as a Map's
+  key. The only way to refuse it would be to refuse addresses and dates too.
 
 ## Rules that must always hold
 1. A field that stays within its declared tolerance is never reported.
