@@ -1,10 +1,9 @@
 # Notes
 
 ## Open questions
-- **Should a `FromText` type be allowed to hold a record that declares a tolerance?** It's compared
-  as one text, and the package can't see its fields. So if it holds a Radio whose power has a margin
-  and prints that power, a change of 1 is a change of text and is reported, as a field or as a Map's
-  key. The only way to refuse it would be to refuse addresses and dates too.
+- **Is it right that gained lookalikes are numbered from low to high?** They used to be numbered in
+  the unit's order, but then reordering the unit's items changes their paths, against rule 7. They're
+  still listed in the unit's order, so `#3` may come before `#2`.
 
 ## Rules that must always hold
 1. A field that stays within its declared tolerance is never reported.
@@ -13,12 +12,19 @@
 4. A record compared with itself, or with one that has the same values, gives an empty report.
 5. Every reported path names a field that exists in the record's type.
 6. Pairing lookalikes never loses, repeats or alters an entry.
+7. Reordering the unit's items, in a Map, a Set or a list that's matched by name or in any order,
+   never changes which drifts are reported.
+8. Every item on either side is either matched with exactly one on the other side, or reported.
 
 ## Other rules
 - Two different texts match only if both are accepted spellings. With the spellings "on" and "ON",
   a baseline of "off" and a report of "on" is a drift.
-- A list is compared by position, so one in another order has drifted. Each item that only one side
-  has is a drift of its own.
+- A list is compared by position, so one in another order has drifted, unless its field says to
+  match it by name or in any order. Each item that only one side has is a drift of its own.
+- A way to match a list doesn't reach into a tuple or a Set. On a variant's case, it has to fit each
+  of the case's parts.
+- A list of tuples or of optional records can't be matched by name. A list of refined, distinct or
+  boxed records can.
 - A Duration or a Moment takes no margin, so a timeout that may stray has to be kept as a number.
 - An optional record or list that only one side has is one drift, at that field. So is a variant
   whose case changed.
@@ -32,9 +38,12 @@
   it's a whole number. An exact float gets no such allowance.
 - NaN matches only NaN, and 0.0 matches -0.0.
 - Declaring a nested record `:exact` doesn't override its own fields' tolerances.
-- A `FromText` record is one text when it's a field, so its own fields can't declare tolerances.
+- A type that's compared as its text stays one setting, whatever it holds. So a `FromText` record's
+  own fields can't declare tolerances, and any that are declared further inside it don't count.
 - A path names a Set's member by its exact fields, as in `radios[{channel: 6}].power`. If one of
   those changes, that member is lost and another is gained.
-- Lookalikes (README.md) are paired one to one, in the way that gives the fewest drifts, then in the
-  way that leaves the most unchanged, and otherwise in order. In a path, the baseline's second one
-  has `#2` after it.
+- What's left out of an item's exact parts goes by its type, and not by its value. So an optional
+  Map is left out even when it's absent.
+- Lookalikes (README.md) are paired one to one, as many as can be, in the way that gives the fewest
+  drifts, then in the way that leaves the most unchanged, and otherwise low with low. In a path, the
+  baseline's second one has `#2` after it, and gained ones take the next numbers, from low to high.
