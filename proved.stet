@@ -3,8 +3,8 @@
 // file.
 
 import ./core/drifts { Drift, drifts_between, has_drifted, is_complete, is_real, part_at }
-import ./core/pairing { avoids_lookalikes, is_renumbering, unnumbered }
-import ./core/values { Part, Step, Value }
+import ./core/pairing { avoids_lookalikes, is_renumbering }
+import ./core/values { Part, Step, Value, unnumbered }
 import ./tolerance { Settings, compare, snapshot }
 
 spec fn names(report: [Drift], steps: [Step]) -> Bool {

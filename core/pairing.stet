@@ -5,19 +5,13 @@
 import graph
 import ./drifts { Drift, covers, drifts_between, has_drifted, is_complete, is_real, part_at }
 import ./matching { matches }
-import ./values { Part, Step }
+import ./values { Part, Step, unnumbered }
 
 // The step to the entry that's `number`th, from 1, of those whose keys print as `text`.
 pub fn numbered_key(text: Str, number: Int) -> Step {
   claim if number >= 1 and unnumbered(text) == text { is_named(result, text) }
 
   :key(if number == 1 { text } else { "{text} #{number}" })
-}
-
-// A key's text, without its number. No key prints with such an ending by itself, as text is quoted.
-pub fn unnumbered(key: [u8]) -> [u8] {
-  at = key.find_last_where(byte => not byte.is_digit()) else return key
-  if at > 0 and key[at - 1] == ' ' and key[at] == '#' { key[..at - 1] } else { key }
 }
 
 spec fn is_named(step: Step, text: [u8]) -> Bool { step is :key(key) and unnumbered(key) == text }

@@ -25,6 +25,9 @@ pub type Places = Int where 0 <= it <= 18
 
 pub type Shape = record | list | map | set | case(Text)
 
+// Says whether a group's parts go by their keys, so that their order doesn't matter.
+pub fn Shape.is_unordered(self) -> Bool { self is :map | :set }
+
 // The way from a group to one of its parts. A part that has no name, as in a tuple, goes by its
 // position, so the first is the field "0". A key is given as it prints, and a member of a Set as
 // its `exact_parts` do.
@@ -123,4 +126,10 @@ pub fn path_text(steps: [Step]) -> Text {
   }
 
   path
+}
+
+// A key's text, without its number. No key prints with such an ending by itself, as text is quoted.
+pub fn unnumbered(key: [u8]) -> [u8] {
+  at = key.find_last_where(byte => not byte.is_digit()) else return key
+  if at > 0 and key[at - 1] == ' ' and key[at] == '#' { key[..at - 1] } else { key }
 }
