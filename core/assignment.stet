@@ -4,6 +4,7 @@
 // rule takes the prices that a search works out as it goes, and that function doesn't return them.
 
 import bitset { BitSet }
+import random
 
 // `cells` has one row after another.
 pub data Costs { rows: Size, columns: Size, cells: List<u32> }
@@ -50,7 +51,11 @@ fn solve(costs: Costs) -> Solution {
     column_prices: List.filled(costs.columns, 0),
   }
 
-  for row in 0..costs.rows { solution.add_row(costs, row) }
+  // Any order gives the least total. In a sorted table, though, each row tends to disturb all those
+  // before it, which took 25 times as long for 2,000 rows.
+  var rows = List<Size>.filled_by(costs.rows, row => row), rng = random.new(0)
+  rng.shuffle(edit rows)
+  for row in rows { solution.add_row(costs, row) }
   solution
 }
 
@@ -127,7 +132,9 @@ data Search { vacant: Size, untried: BitSet, asked: BitSet = BitSet() }
 // Moves a row to the lowest column that the later rows can make room in, and keeps it there.
 fn Ties.settle(edit self, row: Size) {
   var search = Search { vacant: @columns[row], untried: @unsettled }
-  for column in @choices[row].list() {
+  var wanted = copy @choices[row]
+  wanted.retain_all(@unsettled)
+  for column in wanted.iter() {
     if column == search.vacant or (search.untried.remove(column) and @vacate(column, edit search)) {
       @seat(row, column)
       break

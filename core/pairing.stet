@@ -1,10 +1,12 @@
 // A Map's keys look alike if they differ only in skipped fields, and a Set's members if they differ
 // only in fields that are skipped or may stray. A tree numbers such lookalikes as they come. This
-// renumbers the reported ones, so that each meets the baseline's entry that it's most like.
+// renumbers the reported ones, so that each meets the baseline's entry that it's most like. Ties
+// are settled by the entries' values, so the order that they came in makes no difference.
 
-import graph
+import ./assignment { Costs }
 import ./drifts { Drift, covers, drifts_between, has_drifted, is_complete, is_real, part_at }
 import ./matching { matches }
+import ./ordering
 import ./values { Part, Step, unnumbered }
 
 // The step to the entry that's `number`th, from 1, of those whose keys print as `text`.
@@ -80,7 +82,8 @@ pub spec fn avoids_lookalikes(baseline: Part, reported: Part, steps: [Step]) -> 
 }
 
 spec fn is_numbered(part: Part) -> Bool {
-  part.value is :group(:map | :set, entries)
+  part.value is :group(shape, entries)
+    and shape.is_unordered()
     and any step, _ in entries { step is :key(key) and key.ends_with(" #2") }
 }
 
@@ -122,8 +125,8 @@ fn pair_up(baseline: Part, edit reported: Part) {
   claim keeps_the_rest(baseline, old reported, reported)
   claim if identical(baseline, old reported) { identical(reported, old reported) }
 
-  needs_renumbering = (has_lookalikes(baseline) or has_lookalikes(reported))
-    and not drifts_between(baseline, reported).is_empty()
+  needs_renumbering =
+    (has_lookalikes(baseline) or has_lookalikes(reported)) and has_any_drift(baseline, reported)
 
   if baseline.value is :group(a, expected) and edit reported.value is :group(b, found) and a == b {
     if needs_renumbering { found = renumbered(expected, found) }
@@ -149,8 +152,25 @@ fn pair_up(baseline: Part, edit reported: Part) {
   }
 }
 
+// Says whether the report would have anything in it, with the entries numbered as they are.
+fn has_any_drift(baseline: Part, reported: Part) -> Bool {
+  claim if identical(baseline, reported) { not result }
+
+  if baseline.value is :group(a, expected) and reported.value is :group(b, found) and a == b {
+    if expected.size != found.size { return true }
+    for step, part in found {
+      if has_any_drift(expected.get(step) else return true, part) { return true }
+    }
+
+    return false
+  }
+
+  not matches(baseline.value, reported.value, baseline.tolerance)
+}
+
 fn has_lookalikes(part: Part) -> Bool {
-  part.value is :group(:map | :set, entries)
+  part.value is :group(shape, entries)
+    and shape.is_unordered()
     and entries.any((step, _) => repeated_key(step) is not none)
 }
 
@@ -173,65 +193,30 @@ fn renumbered(expected: Map<Step, Part>, take found: Map<Step, Part>) -> Map<Ste
   for i, (step, part) in take found.into_list() {
     invariant moved.size == i
     invariant every j, entry in moved.entry_list() {
-      entry.key == (pairs.get(entries[j].key)?.step else entries[j].key)
+      entry.key == (pairs.get(entries[j].key) else entries[j].key)
         and identical(entry.value, entries[j].value)
     }
 
-    moved[pairs.get(step)?.step else step] = part
+    moved[pairs.get(step) else step] = part
   }
 
   moved
 }
 
-// How two parts differ, once the lookalikes inside them are paired.
-data Distance { drifts: Int, is_changed: Bool }
-
-// Where a reported entry moves to. It has no distance if the baseline has no entry there.
-data Pair { step: Step, distance: Distance? }
-
-// This only counts, and visits each pair of places once. Calling `paired` here would double the
-// work at each level, since `pair_up` goes on to pair the entries that were chosen.
-fn distance_between(baseline: Part, reported: Part) -> Distance {
-  if baseline.value is :group(a, expected) and reported.value is :group(b, found) and a == b {
-    needs_pairs = has_lookalikes(baseline) or has_lookalikes(reported)
-
-    // allow(may-not-terminate): each call that leads back here goes a level down both trees.
-    pairs = if needs_pairs { best_pairs(expected, found) } else { Map() }
-    var drifts = 0, is_changed = false, unpaired = expected.size + found.size
-    for step, part in found {
-      distance = match pairs.get(step) {
-        some(pair) => pair.distance else continue
-        none => distance_between(expected.get(step) else continue, part)
-      }
-
-      drifts += distance.drifts
-      is_changed = is_changed or distance.is_changed
-      unpaired -= 2
-    }
-
-    return Distance { drifts: drifts + unpaired, is_changed: is_changed or unpaired > 0 }
-  }
-
-  Distance {
-    drifts: if matches(baseline.value, reported.value, baseline.tolerance) { 0 } else { 1 },
-    is_changed: not matches(baseline.value, reported.value, :exact),
-  }
-}
-
-// Has a Pair for each of the lookalike entries in `found`.
-fn best_pairs(expected: Map<Step, Part>, found: Map<Step, Part>) -> Map<Step, Pair> {
-  claim every step, pair in result { may_move(step, pair.step, expected, found) }
+// Says where each of the lookalike entries in `found` moves to.
+fn best_pairs(expected: Map<Step, Part>, found: Map<Step, Part>) -> Map<Step, Step> {
+  claim every step, to in result { may_move(step, to, expected, found) }
   claim are_apart(result, found)
 
-  var keys = Set<Text>(), pairs = Map<Step, Pair>()
+  var keys = Set<Text>(), pairs = Map<Step, Step>()
   add_repeated_keys(expected, edit keys)
   add_repeated_keys(found, edit keys)
   for key in keys {
-    invariant every step, pair in pairs { may_move(step, pair.step, expected, found) }
+    invariant every step, to in pairs { may_move(step, to, expected, found) }
     invariant are_apart(pairs, found)
-    invariant every step, pair in pairs {
+    invariant every step, to in pairs {
       every text in keys {
-        if _rest.has(text) { not is_named(step, text) and not is_named(pair.step, text) }
+        if _rest.has(text) { not is_named(step, text) and not is_named(to, text) }
       }
     }
 
@@ -242,10 +227,10 @@ fn best_pairs(expected: Map<Step, Part>, found: Map<Step, Part>) -> Map<Step, Pa
 }
 
 // No two entries move to one place, and none moves onto an entry that stays.
-spec fn are_apart(pairs: Map<Step, Pair>, found: Map<Step, Part>) -> Bool {
-  every step, pair in pairs {
-    (pairs.has(pair.step) or not found.has(pair.step))
-      and every other, other_pair in pairs { step == other or pair.step != other_pair.step }
+spec fn are_apart(pairs: Map<Step, Step>, found: Map<Step, Part>) -> Bool {
+  every step, to in pairs {
+    (pairs.has(to) or not found.has(to))
+      and every other, other_to in pairs { step == other or to != other_to }
   }
 }
 
@@ -257,35 +242,33 @@ fn add_repeated_keys(entries: Map<Step, Part>, edit keys: Set<Text>) {
   }
 }
 
-// Adds a Pair for each entry of `found` whose key prints as `key`.
+// Adds the new step of each entry of `found` whose key prints as `key`.
 fn add_pairs(
   key: Str,
   expected: Map<Step, Part>,
   found: Map<Step, Part>,
-  edit pairs: Map<Step, Pair>,
+  edit pairs: Map<Step, Step>,
 ) {
   proved require are_apart(pairs, found)
-  proved require every step, pair in pairs {
-    not is_named(step, key) and not is_named(pair.step, key)
-  }
+  proved require every step, to in pairs { not is_named(step, key) and not is_named(to, key) }
 
   claim are_apart(pairs, found)
-  claim every step, pair in pairs {
-    (old pairs).get(step) == pair or (is_named(step, key) and is_named(pair.step, key))
+  claim every step, to in pairs {
+    (old pairs).get(step) == to or (is_named(step, key) and is_named(to, key))
   }
 
   alike = lookalikes(key, expected, found)
   new_pairs = pairs_for(alike.steps, alike.expected, alike.found)
   spec before = pairs
   spec all = new_pairs
-  for row, pair in take new_pairs {
+  for row, to in take new_pairs {
     invariant every step, was in before { pairs.get(step) == was }
     invariant every i in 0..row { pairs.get(alike.steps[alike.places[i]]) == all[i] }
     invariant every step, _ in pairs {
       before.has(step) or any i in 0..row { step == alike.steps[alike.places[i]] }
     }
 
-    pairs[alike.steps[alike.places[row]]] = pair
+    pairs[alike.steps[alike.places[row]]] = to
   }
 }
 
@@ -330,59 +313,157 @@ fn lookalikes(key: Str, expected: Map<Step, Part>, found: Map<Step, Part>) -> Lo
 }
 
 // Moves each of `found` to one of `steps`, which begins with those of `expected`.
-fn pairs_for(steps: [Step], expected: [read Part], found: [read Part]) -> List<Pair> {
+fn pairs_for(steps: [Step], expected: [read Part], found: [read Part]) -> List<Step> {
   claim result.size == found.size
-  claim every pair in result { steps.has(pair.step) }
-  claim if steps.all_distinct(step => step) { result.all_distinct(pair => pair.step) }
+  claim every step in result { steps.has(step) }
+  claim if steps.all_distinct(step => step) { result.all_distinct(step => step) }
 
-  // One drift outweighs a change in every pair, so changes only settle ties.
-  drift_cost = min(expected.size, found.size) + 1
-  prove drift_cost > expected.size or drift_cost > found.size  // No test has every size.
+  places = best_places(expected, found)
+  if places.size != found.size { panic("each entry gets a place") }
 
-  var costs = List<u32>()
-  for part in found {
-    for other in expected {
-      distance = distance_between(other, part)
-      costs.push(u32(distance.drifts * drift_cost + if distance.is_changed { 1 } else { 0 }))
-    }
-  }
-
-  var pairs = List<Pair>()
-  for row, place in best_places(found.size, expected.size, costs) {
-    var pair = Pair { step: steps[place], distance: none }
-    if place < expected.size {
-      cost = Int(costs[row * expected.size + place])
-      pair.distance = Distance { drifts: cost / drift_cost, is_changed: cost % drift_cost != 0 }
+  var pairs = List<Step>(), is_taken = List.filled(steps.size, false)
+  for row, place in places {
+    invariant pairs.size == row and is_taken.size == steps.size
+    invariant every i in 0..row {
+      0 <= places[i] < steps.size and is_taken[places[i]] and pairs[i] == steps[places[i]]
     }
 
-    pairs.push(pair)
+    invariant places[..row].all_distinct(taken => taken)
+
+    // The search isn't proved, and an entry would be lost without this.
+    if replace(edit is_taken[place], true) { panic("each place goes to just one entry") }
+    pairs.push(steps[place])
   }
 
   pairs
 }
 
-// For each row of `costs`, the column that it's paired with. Rows that are left over get the places
-// after the last column. They're paired in order unless another way costs less.
-fn best_places(rows: Size, columns: Size, costs: [u32]) -> List<Int> {
-  claim result.size == rows
-  claim result.all_distinct(place => place)
+// For each of `found`, the position in `expected` of its pair. Those that are left over get the
+// places after the last, from low to high. Nothing here depends on the order that `found` came in.
+fn best_places(expected: [read Part], found: [read Part]) -> List<Int> {
+  if found.is_empty() { return [] }
 
-  var places = List<Int>(), spare: Int = columns, saved = 0, is_taken = List.filled(columns, false)
-  for row, column in graph.min_cost_assignment(rows, columns, costs) {
-    // A place is either a column that's now taken, or a spare one that's been passed.
-    invariant every place in places { 0 <= place < spare and (place >= columns or is_taken[place]) }
+  (expected_order, found_order) = (ordering.low_to_high(expected), ordering.low_to_high(found))
+  (baseline, unit) = (in_order(expected, expected_order), in_order(found, found_order))
+  var places = List<Int?>.filled(found.size, none)
+  if unit.size < baseline.size {
+    for i, j in partners(unit, baseline) { places[found_order[i]] = expected_order[j] }
+  } else {
+    for i, j in partners(baseline, unit) { places[found_order[j]] = expected_order[i] }
+  }
 
-    if row < columns { saved += costs[row * columns + row] }
-    if column is some(place) {
-      // The solver doesn't claim this, and an entry would be lost without it.
-      if replace(edit is_taken[place], true) { panic("each column goes to just one row") }
-      saved -= costs[row * columns + place]
-      places.push(place)
-    } else {
-      places.push(spare)
-      spare += 1
+  for rank, row in found_order.filter(row => places[row] is none) {
+    places[row] = expected.size + rank
+  }
+
+  places.map(place => place else panic("each entry is paired or left over"))
+}
+
+fn in_order(parts: [read Part], positions: [Int]) -> List<read Part> {
+  from parts
+
+  var ordered = List<read Part>()
+  for position in positions { ordered.push(parts[position]) }
+  ordered
+}
+
+// For each of `few`, the position of its pair in `many`. Both are sorted from low to high.
+fn partners(few: [read Part], many: [read Part]) -> List<Size> {
+  // Sorting is often enough, and then there's no need to compare each entry with all the others.
+  opposite = distances_in_order(few, many)
+  is_report_empty = few.size == many.size and opposite.all(distance => distance.drifts == 0)
+  if is_report_empty or not opposite.any(distance => distance.is_changed) {
+    return List<Size>.filled_by(few.size, position => position)
+  }
+
+  assignment.lowest_of_cheapest(costs_between(few, many, opposite))
+}
+
+// How two parts differ, once the lookalikes inside them are paired.
+data Distance { drifts: Int = 0, is_changed: Bool = false }
+
+fn Distance.add(edit self, other: Distance) {
+  @drifts += other.drifts
+  @is_changed = @is_changed or other.is_changed
+}
+
+// This only counts, and visits each pair of places once. Calling `paired` here would double the
+// work at each level, since `pair_up` goes on to pair the entries that were chosen.
+fn distance_between(baseline: Part, reported: Part) -> Distance {
+  if baseline.value is :group(a, expected) and reported.value is :group(b, found) and a == b {
+    // allow(may-not-terminate): each call that leads back here goes a level down both trees.
+    if a.is_unordered() { return distance_by_key(expected, found) }
+
+    // Two records, cases or lists of one type have their parts in the same order.
+    var total = unpaired((expected.size - found.size).abs())
+    for i in 0..min(expected.size, found.size) {
+      total.add(distance_between(expected.value_at(i), found.value_at(i)))
+    }
+
+    return total
+  }
+
+  if matches(baseline.value, reported.value, :exact) { return Distance {} }
+  is_within =
+    baseline.tolerance is not :exact and matches(baseline.value, reported.value, baseline.tolerance)
+  Distance { drifts: if is_within { 0 } else { 1 }, is_changed: true }
+}
+
+fn unpaired(count: Int) -> Distance { Distance { drifts: count, is_changed: count > 0 } }
+
+fn distance_by_key(expected: Map<Step, Part>, found: Map<Step, Part>) -> Distance {
+  var total = Distance {}, pair_count = 0, keys = Set<Text>()
+  add_repeated_keys(expected, edit keys)
+  add_repeated_keys(found, edit keys)
+  for key in keys {
+    alike = lookalikes(key, expected, found)
+    total.add(least_distance(alike.expected, alike.found))
+    pair_count += min(alike.expected.size, alike.found.size)
+  }
+
+  for step, part in found {
+    is_lookalike =
+      not keys.is_empty() and step is :key(key) and keys.has(key[..unnumbered(key).size])
+    if not is_lookalike and expected.get(step) is some(other) {
+      total.add(distance_between(other, part))
+      pair_count += 1
     }
   }
 
-  if saved > 0 { places } else { List.filled_by(rows, row => row) }
+  total.add(unpaired(expected.size + found.size - 2 * pair_count))
+  total
+}
+
+// The total over the best pairs. Ways that tie have the same total, so nothing needs sorting.
+fn least_distance(a: [read Part], b: [read Part]) -> Distance {
+  (few, many) = if a.size <= b.size { (a, b) } else { (b, a) }
+  opposite = distances_in_order(few, many)
+  if not opposite.any(distance => distance.is_changed) { return Distance {} }
+
+  total = assignment.least_total(costs_between(few, many, opposite))
+  Distance { drifts: total / drift_cost(few.size), is_changed: total > 0 }
+}
+
+fn distances_in_order(few: [read Part], many: [read Part]) -> List<Distance> {
+  List.filled_by(few.size, i => distance_between(few[i], many[i]))
+}
+
+// One drift outweighs a change in every pair, so changes only settle ties.
+fn drift_cost(pair_count: Size) -> Int {
+  claim result > pair_count  // No test has every size.
+
+  pair_count + 1
+}
+
+// `opposite` has the distances in order, which would double the work at each level if found again.
+fn costs_between(few: [read Part], many: [read Part], opposite: [Distance]) -> Costs {
+  var cells = List<u32>()
+  for row, part in few {
+    for column, other in many {
+      distance = if row == column { opposite[row] } else { distance_between(part, other) }
+      cells.push(u32(distance.drifts * drift_cost(few.size) + Int(distance.is_changed)))
+    }
+  }
+
+  Costs { rows: few.size, columns: many.size, cells }
 }

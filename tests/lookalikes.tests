@@ -108,14 +108,33 @@ test "an entry is paired with the nearest, however far that has drifted" {
   expect compare(baseline, one_bank([List<Int>()])).size == size + 1
 }
 
-test "entries are paired in order if no other way is better" {
+test "entries are paired low with low if no other way is better" {
   expect lines(one_bank<List<Int>>([[5], []]), one_bank<List<Int>>([[1]])) == [
-    "loads[\{bank: true}][0]: baseline 5, reported 1 (exact)",
-    "loads[\{bank: true} #2]: baseline [], reported missing (exact)",
+    "loads[\{bank: true}]: baseline [5], reported missing (exact)",
+    "loads[\{bank: true} #2][0]: baseline missing, reported 1 (exact)",
   ]
-  expect compare(one_bank<Int>([30, 10, 20]), one_bank<Int>([31, 11, 21]))
-      .map(drift => "{drift.baseline} {drift.reported}")
-    == ["30 31", "10 11", "20 21"]
+
+  for reported in [[31, 11, 21], [11, 21, 31], [21, 31, 11]] {
+    expect compare(one_bank<Int>([30, 10, 20]), one_bank<Int>(reported))
+        .map(drift => "{drift.baseline} {drift.reported}")
+      == ["30 31", "10 11", "20 21"]
+  }
+}
+
+test "that's so of the entries that are left, once the unchanged ones are paired" {
+  expect lines(one_bank<Int>([3, 2, 1, 9]), one_bank<Int>([8, 7, 3, 6, 5])) == [
+    "loads[\{bank: true} #2]: baseline 2, reported 6 (exact)",
+    "loads[\{bank: true} #3]: baseline 1, reported 5 (exact)",
+    "loads[\{bank: true} #4]: baseline 9, reported 7 (exact)",
+    "loads[\{bank: true} #5]: baseline missing, reported 8 (exact)",
+  ]
+}
+
+test "gained entries are numbered from low to high, and listed in the unit's order" {
+  expect lines(one_bank<Int>([]), one_bank<Int>([10, 9])) == [
+    "loads[\{bank: true} #2]: baseline missing, reported 10 (exact)",
+    "loads[\{bank: true}]: baseline missing, reported 9 (exact)",
+  ]
 }
 
 data Site { rows: List<Rack<Rack<Int>>?> }

@@ -181,3 +181,20 @@ test "entries of any kind are paired to give the fewest drifts" (seed: u64) {
     }
   }
 }
+
+// A Map or a Set that's shown whole prints in its own order, so this sorts each value's bytes.
+fn drifts_in_any_order(a: Map<Slot, Load>, b: Map<Slot, Load>) -> List<(Text, Text, List<u8>)> {
+  compare(Unit { fans: a }, Unit { fans: b })
+    .map(drift => (drift.path(), "{drift.baseline}", "{drift.reported}".bytes.sorted()))
+    .sorted()
+}
+
+test "the order of the unit's entries never changes which drifts are reported" (seed: u64) {
+  var rng = random.new(seed)
+  for _ in 0..20 {
+    a = draw_rack(edit rng, 2)
+    for b in [draw_rack(edit rng, 2), nudged_rack(edit rng, a)] {
+      expect drifts_in_any_order(a, shuffled_rack(edit rng, b)) == drifts_in_any_order(a, b)
+    }
+  }
+}

@@ -28,6 +28,13 @@ test "members that share their exact fields are paired, whatever their order" {
     == ["radios[\{channel: 6} #2].power: baseline 20, reported 24 (±2)"]
 }
 
+test "members that have all drifted are paired low with low" {
+  expect lines([radio(6, 10), radio(6, 30)], [radio(6, 33), radio(6, 13)]) == [
+    "radios[\{channel: 6}].power: baseline 10, reported 13 (±2)",
+    "radios[\{channel: 6} #2].power: baseline 30, reported 33 (±2)",
+  ]
+}
+
 test "every member may stray, though leaving most unchanged would take just one drift" {
   baseline = [10, 12, 14, 16].map(power => radio(6, power))
   expect lines(baseline, [18, 16, 14, 12].map(power => radio(6, power))).is_empty()
