@@ -3,7 +3,7 @@
 
 pub module
 
-part lines/scalars, lines/shapes, lines/containers, lines/fitting
+part lines/scalars, lines/shapes, lines/containers, lines/unordered, lines/fitting
 
 must be proved
 
@@ -41,8 +41,15 @@ pub trait Settings reads {
 
   internal const contents: Contents = :other
 
+  // True of a Map or a Set, and of an optional or a wrapper that holds one.
+  internal const is_unordered: Bool = false
+
   // `tolerance` is that of the field that holds the value, which a list passes on to its items.
   internal to_value(self, tolerance: Tolerance) -> Value uses nothing
+
+  // The value without each part that may stray or be in another order, at any depth. Two values can
+  // match only if what's left of them is the same.
+  internal exact_parts(self) -> Value uses nothing { @to_value(:exact) }
 
   // Stops the build if a tolerance is declared anywhere inside this type, which is in a Map's key.
   // `seen` names the types that were checked already, since one may hold itself.
@@ -53,7 +60,7 @@ pub trait Settings reads {
 pub type Contents = numbers | text | other
 
 fn to_part(value: any Settings, tolerance: Tolerance) -> Part {
-  Part { value: value.to_value(tolerance), tolerance }
+  Part { value: value.to_value(tolerance), tolerance: tolerance.for_values() }
 }
 
 internal fn snapshot<R: record of Settings>(settings: R) -> Part {

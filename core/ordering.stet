@@ -1,4 +1,4 @@
-// Sorts values from low to high, whatever the order of the Maps and Sets inside them.
+// Sorts values from low to high, whatever the order of the unordered groups inside them.
 
 import ./values { Part, Shape, Step, Value, unnumbered }
 

@@ -1,7 +1,7 @@
-// A Map's keys look alike if they differ only in skipped fields, and a Set's members if they differ
-// only in fields that are skipped or may stray. A tree numbers such lookalikes as they come. This
-// renumbers the reported ones, so that each meets the baseline's entry that it's most like. Ties
-// are settled by the entries' values, so the order that they came in makes no difference.
+// Entries of a Map, a Set or an unordered list look alike if they go by the same key. A tree
+// numbers such lookalikes as they come. This renumbers the reported ones, so that each meets the
+// baseline's entry that it's most like. Ties are settled by the entries' values, so the order that
+// they came in makes no difference.
 
 import ./assignment { Costs }
 import ./drifts { Drift, covers, drifts_between, has_drifted, is_complete, is_real, part_at }
@@ -58,7 +58,7 @@ spec fn is_repeated(text: [u8], entries: Map<Step, Part>) -> Bool {
   any step, _ in entries { step is :key(key) and key.bytes == text + " #2" }
 }
 
-// Outside the Maps and Sets that have lookalikes, the report is what it would be with no pairing.
+// Outside the groups that have lookalikes, the report is what it would be with no pairing.
 pub spec fn is_right_elsewhere(report: [Drift], baseline: Part, reported: Part) -> Bool {
   (every drift in report {
     if avoids_lookalikes(baseline, reported, drift.steps) { is_real(drift, baseline, reported) }
@@ -71,7 +71,7 @@ pub spec fn is_right_elsewhere(report: [Drift], baseline: Part, reported: Part) 
     }
 }
 
-// The path doesn't go through a Map or a Set that has lookalikes on either side.
+// The path doesn't go through a group that has lookalikes on either side.
 pub spec fn avoids_lookalikes(baseline: Part, reported: Part, steps: [Step]) -> Bool {
   claim result or baseline.value is :group(_, _) or reported.value is :group(_, _)
 

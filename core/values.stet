@@ -4,8 +4,27 @@
 import error
 import json
 
-// How far a field may stray from its baseline.
-pub type Tolerance = exact | within(u64) | spellings(List<Text>)
+// How far a field may stray from its baseline. The cases after the first three also say how to
+// match the field's list. They're only for declaring, and a Part or a Drift has just their
+// `for_values`.
+pub type Tolerance =
+  | exact
+  | within(u64)
+  | spellings(List<Text>)
+  | any_order
+  | any_order_within(u64)
+  | any_order_spellings(List<Text>)
+
+// What each value in the field is held to, however its list is matched.
+pub fn Tolerance.for_values(self) -> Tolerance {
+  match self {
+    :exact | :any_order => :exact
+    :within(margin) | :any_order_within(margin) => :within(margin)
+    :spellings(accepted) | :any_order_spellings(accepted) => :spellings(accepted)
+  }
+}
+
+pub fn Tolerance.is_by_position(self) -> Bool { self is :exact | :within(_) | :spellings(_) }
 
 pub type Value =
   | missing  // There's nothing at this place, as past the end of a list.
@@ -23,31 +42,17 @@ pub type Value =
 
 pub type Places = Int where 0 <= it <= 18
 
-pub type Shape = record | list | map | set | case(Text)
+pub type Shape = record | list | unordered_list | map | set | case(Text)
 
 // Says whether a group's parts go by their keys, so that their order doesn't matter.
-pub fn Shape.is_unordered(self) -> Bool { self is :map | :set }
+pub fn Shape.is_unordered(self) -> Bool { self is :unordered_list | :map | :set }
 
 // The way from a group to one of its parts. A part that has no name, as in a tuple, goes by its
-// position, so the first is the field "0". A key is given as it prints, and a member of a Set as
-// its `exact_parts` do.
+// position, so the first is the field "0". A key is given as it prints, and so is what a Set's
+// member or an unordered list's item goes by.
 pub type Step = field(Text) | index(Size) | key(Text) | case_field(case: Text, name: Text)
 
 pub data Part { value: Value, tolerance: Tolerance }
-
-// Leaves out each part that has a margin or spellings, at any depth. Two values can match only if
-// what's left of them is the same.
-pub fn exact_parts(value: Value) -> Value {
-  :group(shape, parts) = value else return value
-  var kept = Map<Step, Part>()
-  for step, part in parts {
-    if part.tolerance is :exact {
-      kept[step] = Part { value: exact_parts(part.value), tolerance: :exact }
-    }
-  }
-
-  :group(shape, kept)
-}
 
 Tolerance is Shown {
   fn text(self) -> Text {
@@ -55,6 +60,7 @@ Tolerance is Shown {
       :exact => "exact"
       :within(margin) => "±{margin}"
       :spellings(accepted) => "spellings {accepted.map(each => quoted(each)).join(", ")}"
+      :any_order | :any_order_within(_) | :any_order_spellings(_) => "{@for_values()}, in any order"
     }
   }
 }
@@ -96,14 +102,14 @@ fn group_text(shape: Shape, parts: Map<Step, Part>) -> Text {
     entries.push(match step {
       :field(name) | :case_field(_, name) => "{name}: {part.value}"
       :index(_) => "{part.value}"
-      :key(key) => if shape is :set { "{part.value}" } else { "{key}: {part.value}" }
+      :key(key) => if shape is :map { "{key}: {part.value}" } else { "{part.value}" }
     })
   }
 
   inside = entries.join(", ")
   match shape {
     :record | :map | :set => "\{{inside}}"
-    :list => "[{inside}]"
+    :list | :unordered_list => "[{inside}]"
     :case(name) => if parts.is_empty() { case_text(name) } else { "{name}({inside})" }
   }
 }

@@ -4,16 +4,27 @@ part of tolerance
 
 Optional<T: Settings> is Settings {
   contents = T.contents
+  is_unordered = T.is_unordered
   fn check_in_key(edit seen: Set<Text>) { T.check_in_key(edit seen) }
+
   fn to_value(self, tolerance: Tolerance) -> Value {
     claim (result is :absent) == (self is none)
 
     held = self else return :absent
-    match held.to_value(tolerance) {
-      :absent => :holds_absent(1)
-      :holds_absent(depth) => :holds_absent(depth + 1)
-      value => value
-    }
+    present(held.to_value(tolerance))
+  }
+
+  fn exact_parts(self) -> Value {
+    held = self else return :absent
+    present(held.exact_parts())
+  }
+}
+
+fn present(take held: Value) -> Value {
+  match take held {
+    :absent => :holds_absent(1)
+    :holds_absent(depth) => :holds_absent(depth + 1)
+    value => value
   }
 }
 
@@ -21,27 +32,31 @@ List<T: Settings> is Settings {
   contents = T.contents
   fn check_in_key(edit seen: Set<Text>) { T.check_in_key(edit seen) }
   fn to_value(self, tolerance: Tolerance) -> Value { list_value(self, tolerance) }
+  fn exact_parts(self) -> Value { exact_items(self) }
 }
 
 Slice<T: Settings> is Settings {
   contents = T.contents
   fn check_in_key(edit seen: Set<Text>) { T.check_in_key(edit seen) }
   fn to_value(self, tolerance: Tolerance) -> Value { list_value(self, tolerance) }
+  fn exact_parts(self) -> Value { exact_items(self) }
 }
 
 Array<T: Settings, n> is Settings {
   contents = T.contents
   fn check_in_key(edit seen: Set<Text>) { T.check_in_key(edit seen) }
   fn to_value(self, tolerance: Tolerance) -> Value { list_value(self, tolerance) }
+  fn exact_parts(self) -> Value { exact_items(self) }
 }
 
 Map<K: Settings + Key, V: Settings> is Settings {
   contents = V.contents
+  is_unordered = true
   fn to_value(self, tolerance: Tolerance) -> Value {
     _ = is_key_checked<K>
     var parts = Map<Step, Part>(), seen = Map<Text, Int>()
     for key, value in self {
-      parts[key_step(key.to_value(:exact), edit seen)] = to_part(value, tolerance)
+      parts[key_step("{key.to_value(:exact)}", edit seen)] = to_part(value, tolerance)
     }
 
     :group(:map, parts)
@@ -50,12 +65,11 @@ Map<K: Settings + Key, V: Settings> is Settings {
 
 // A member goes by the parts of it that have to be exact, so that the rest may stray.
 Set<T: Settings + Key> is Settings {
+  is_unordered = true
   fn to_value(self, _tolerance: Tolerance) -> Value {
     var parts = Map<Step, Part>(), seen = Map<Text, Int>()
     for member in self {
-      part = to_part(member, :exact)
-      step = key_step(values.exact_parts(part.value), edit seen)
-      parts[step] = part
+      parts[key_step("{member.exact_parts()}", edit seen)] = to_part(member, :exact)
     }
 
     :group(:set, parts)
@@ -63,14 +77,17 @@ Set<T: Settings + Key> is Settings {
 }
 
 // Keys that print alike are numbered, so that none is lost.
-fn key_step(key: Value, edit seen: Map<Text, Int>) -> Step {
-  text = "{key}"
+fn key_step(text: Str, edit seen: Map<Text, Int>) -> Step {
   edit count = seen.get_or_insert(text, 0)
   count += 1
   pairing.numbered_key(text, count)
 }
 
 fn list_value(items: [any Settings], tolerance: Tolerance) -> Value {
+  if tolerance.is_by_position() { by_position(items, tolerance) } else { by_key(items, tolerance) }
+}
+
+fn by_position(items: [any Settings], tolerance: Tolerance) -> Value {
   // Every item is there, at its own position, and nothing else is.
   claim result is :group(:list, listed)
     and (every i in 0..items.size {

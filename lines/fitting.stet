@@ -26,7 +26,8 @@ fn check_cases<V: variant of Settings>() -> Bool {
   true
 }
 
-fn check_fit(name: Str, at: Place, tolerance: Tolerance, contents: Contents) {
+fn check_fit(name: Str, at: Place, declared: Tolerance, contents: Contents) {
+  tolerance = declared.for_values()
   if tolerance is :within(_) and contents is not :numbers {
     fail Refused { message: "`{name}` has a margin, which is only for numbers.", at }
   }

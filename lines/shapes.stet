@@ -10,9 +10,16 @@ every Decimal is Settings {
 // A refined or distinct type, a Box or a Frozen is compared as what's inside it.
 every wrapper of Settings is Settings {
   contents = wrapped_contents<Self>()
+  is_unordered = wraps_unordered<Self>()
   fn check_in_key(edit seen: Set<Text>) { check_key_wrapper<Self>(edit seen) }
+
   fn to_value(self, tolerance: Tolerance) -> Value {
     for part in Self { return self[part].to_value(tolerance) }
+    panic("a wrapper has one part")
+  }
+
+  fn exact_parts(self) -> Value {
+    for part in Self { return self[part].exact_parts() }
     panic("a wrapper has one part")
   }
 }
@@ -27,10 +34,21 @@ every record of Settings is Settings {
   contents = record_contents<Self>()
   fn check_in_key(edit seen: Set<Text>) { check_key_fields<Self>(edit seen) }
   fn to_value(self, tolerance: Tolerance) -> Value { record_value(self, tolerance) }
+  fn exact_parts(self) -> Value {
+    var parts = Map<Step, Part>()
+    for part<F> in Self {
+      if is_exact_part<F>(part.note else :exact) {
+        parts[:field(name_or_position(part.name, part.index))] = exact_part(self[part])
+      }
+    }
+
+    :group(:record, parts)
+  }
 }
 
 every variant of Settings is Settings {
   fn check_in_key(edit seen: Set<Text>) { check_key_cases<Self>(edit seen) }
+
   fn to_value(self, _tolerance: Tolerance) -> Value {
     _ = are_cases_checked<Self>
     match self {
@@ -39,6 +57,22 @@ every variant of Settings is Settings {
         for part in case {
           step = Step.case_field(case.name, name_or_position(part.name, part.index))
           parts[step] = to_part(held[part], case.note else :exact)
+        }
+
+        :group(:case(case.name), parts)
+      }
+    }
+  }
+
+  fn exact_parts(self) -> Value {
+    match self {
+      for case(held) => {
+        var parts = Map<Step, Part>()
+        for part<F> in case {
+          if is_exact_part<F>(case.note else :exact) {
+            step = Step.case_field(case.name, name_or_position(part.name, part.index))
+            parts[step] = exact_part(held[part])
+          }
         }
 
         :group(:case(case.name), parts)

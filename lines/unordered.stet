@@ -1,0 +1,38 @@
+// Lists whose order doesn't matter, and what their items and a Set's members go by in a path.
+
+part of tolerance
+
+// The items keep their own order, but each is reached by a key, as a Set's member is.
+fn by_key<T: Settings>(items: [T], declared: Tolerance) -> Value {
+  tolerance = declared.for_values()
+  var parts = Map<Step, Part>(), seen = Map<Text, Int>()
+  for item in items {
+    key: Text = if is_exact_part<T>(tolerance) { "{item.exact_parts()}" } else { "item" }
+    parts[key_step(key, edit seen)] = to_part(item, tolerance)
+  }
+
+  :group(:unordered_list, parts)
+}
+
+// This goes by the type, so that an item keeps its key when an optional Map in it comes or goes.
+fn is_exact_part<T: Settings>(declared: Tolerance) -> Bool {
+  declared is :exact and not T.is_unordered
+}
+
+fn exact_part(value: any Settings) -> Part {
+  Part { value: value.exact_parts(), tolerance: :exact }
+}
+
+fn exact_items<T: Settings>(items: [T]) -> Value {
+  var parts = Map<Step, Part>()
+  if is_exact_part<T>(:exact) {
+    for index, item in items { parts[:index(index)] = exact_part(item) }
+  }
+
+  :group(:list, parts)
+}
+
+fn wraps_unordered<W: wrapper of Settings>() -> Bool {
+  for _part<F> in W { return F.is_unordered }
+  panic("a wrapper has one part")
+}
