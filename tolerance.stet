@@ -54,6 +54,11 @@ pub trait Settings reads {
   // Stops the build if a tolerance is declared anywhere inside this type, which is in a Map's key.
   // `seen` names the types that were checked already, since one may hold itself.
   internal check_in_key(edit _seen: Set<Text>) fails Refused uses nothing {}
+
+  // Stops the build unless `field`, which has this type and says how to match a list, reaches one.
+  internal check_list(field: Field) fails Refused uses nothing {
+    field.refuse("is matched in any order, but it reaches no list")
+  }
 }
 
 // Decides which tolerances a field can have: a margin needs numbers, and spellings need text.

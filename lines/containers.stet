@@ -6,6 +6,7 @@ Optional<T: Settings> is Settings {
   contents = T.contents
   is_unordered = T.is_unordered
   fn check_in_key(edit seen: Set<Text>) { T.check_in_key(edit seen) }
+  fn check_list(field: Field) { T.check_list(field) }
 
   fn to_value(self, tolerance: Tolerance) -> Value {
     claim (result is :absent) == (self is none)
@@ -31,6 +32,7 @@ fn present(take held: Value) -> Value {
 List<T: Settings> is Settings {
   contents = T.contents
   fn check_in_key(edit seen: Set<Text>) { T.check_in_key(edit seen) }
+  fn check_list(_field: Field) {}
   fn to_value(self, tolerance: Tolerance) -> Value { list_value(self, tolerance) }
   fn exact_parts(self) -> Value { exact_items(self) }
 }
@@ -38,6 +40,7 @@ List<T: Settings> is Settings {
 Slice<T: Settings> is Settings {
   contents = T.contents
   fn check_in_key(edit seen: Set<Text>) { T.check_in_key(edit seen) }
+  fn check_list(_field: Field) {}
   fn to_value(self, tolerance: Tolerance) -> Value { list_value(self, tolerance) }
   fn exact_parts(self) -> Value { exact_items(self) }
 }
@@ -45,6 +48,7 @@ Slice<T: Settings> is Settings {
 Array<T: Settings, n> is Settings {
   contents = T.contents
   fn check_in_key(edit seen: Set<Text>) { T.check_in_key(edit seen) }
+  fn check_list(_field: Field) {}
   fn to_value(self, tolerance: Tolerance) -> Value { list_value(self, tolerance) }
   fn exact_parts(self) -> Value { exact_items(self) }
 }
@@ -52,6 +56,7 @@ Array<T: Settings, n> is Settings {
 Map<K: Settings + Key, V: Settings> is Settings {
   contents = V.contents
   is_unordered = true
+  fn check_list(field: Field) { V.check_list(field) }
   fn to_value(self, tolerance: Tolerance) -> Value {
     _ = is_key_checked<K>
     var parts = Map<Step, Part>(), seen = Map<Text, Int>()

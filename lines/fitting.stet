@@ -8,9 +8,14 @@ const are_fields_checked<R: record of Settings>: Bool = check_fields<R>()
 const are_cases_checked<V: variant of Settings>: Bool = check_cases<V>()
 const is_key_checked<K: Settings>: Bool = check_key<K>()
 
+// A record's field or a variant's case, and what it declares.
+internal data Field { name: Str, at: Place, declared: Tolerance }
+
+fn Field.refuse(self, problem: Str) { fail Refused { message: "`{@name}` {problem}.", at: @at } }
+
 fn check_fields<R: record of Settings>() -> Bool {
   for part<F> in R {
-    check_fit(part.name, part.place, part.note else :exact, F.contents)
+    check_fit<F>(Field { name: part.name, at: part.place, declared: part.note else :exact })
   }
 
   true
@@ -18,22 +23,26 @@ fn check_fields<R: record of Settings>() -> Bool {
 
 fn check_cases<V: variant of Settings>() -> Bool {
   for case in V {
-    declared = case.note else :exact
-    if case.size == 0 { check_fit(case.name, case.place, declared, :other) }
-    for _part<F> in case { check_fit(case.name, case.place, declared, F.contents) }
+    field = Field { name: case.name, at: case.place, declared: case.note else :exact }
+
+    // A case that holds nothing is like a Bool, which can only be exact.
+    if case.size == 0 { check_fit<Bool>(field) }
+    for _part<F> in case { check_fit<F>(field) }
   }
 
   true
 }
 
-fn check_fit(name: Str, at: Place, declared: Tolerance, contents: Contents) {
-  tolerance = declared.for_values()
-  if tolerance is :within(_) and contents is not :numbers {
-    fail Refused { message: "`{name}` has a margin, which is only for numbers.", at }
+fn check_fit<T: Settings>(field: Field) {
+  if not field.declared.is_by_position() { T.check_list(field) }
+
+  tolerance = field.declared.for_values()
+  if tolerance is :within(_) and T.contents is not :numbers {
+    field.refuse("has a margin, which is only for numbers")
   }
 
-  if tolerance is :spellings(_) and contents is not :text {
-    fail Refused { message: "`{name}` has spellings, which are only for text.", at }
+  if tolerance is :spellings(_) and T.contents is not :text {
+    field.refuse("has spellings, which are only for text")
   }
 }
 
@@ -66,6 +75,12 @@ fn check_key_cases<V: variant of Settings>(edit seen: Set<Text>) {
 }
 
 fn check_exact(name: Str, at: Place, tolerance: Tolerance) {
+  if not tolerance.is_by_position() {
+    message =
+      "A Map's key can't have a list that's matched by name or in any order, and `{name}` is one."
+    fail Refused { message, at }
+  }
+
   if tolerance is not :exact {
     fail Refused { message: "A Map's key can't have a tolerance, and `{name}` declares one.", at }
   }

@@ -13,6 +13,10 @@ every wrapper of Settings is Settings {
   is_unordered = wraps_unordered<Self>()
   fn check_in_key(edit seen: Set<Text>) { check_key_wrapper<Self>(edit seen) }
 
+  fn check_list(field: Field) {
+    for _part<F> in Self { F.check_list(field) }
+  }
+
   fn to_value(self, tolerance: Tolerance) -> Value {
     for part in Self { return self[part].to_value(tolerance) }
     panic("a wrapper has one part")

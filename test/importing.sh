@@ -195,3 +195,56 @@ Unit is Settings { loads as :within(2) }' \
 
 accepts 'type Nest = distinct List<Nest>
 data Unit { loads: Map<Nest, Int> }' 'loads: Map()' 'loads: Map()'
+
+# The field `x`, of the type $2, can't be declared as $1. The message is $3, and $4 has other types.
+refuses_list() {
+  refuses "$4
+data Unit { x: $2? }
+Unit is Settings { x as $1 }" 'x: none' "$3"
+}
+
+no_list='`x` is matched in any order, but it reaches no list.'
+
+refuses 'data Unit { x: Int }
+Unit is Settings { x as :any_order }' 'x: 1' "$no_list"
+
+# Only optionals, wrappers and a Map's values lead on to a list.
+for type in 'Text' 'Box<Int>' 'Map<List<Int>, Int>' 'Set<List<Int>>' '(List<Int>, List<Int>)' \
+  'Holder<List<Int>>' 'Choice<List<Int>>'
+do
+  refuses_list ':any_order' "$type" "$no_list" "$holders"
+done
+
+refuses_list ':any_order_within(2)' 'Int' "$no_list"
+refuses_list ':any_order_spellings(["1"])' 'Text' "$no_list"
+refuses_list ':any_order_within(2)' 'List<Text>' "$margin"
+refuses_list ':any_order_within(2)' 'List<Radio>' "$margin" "$radio"
+refuses_list ':any_order_spellings(["1"])' 'List<Int>' "$spellings"
+
+for case in 'x' 'x(Int)' 'x(List<Int>, Int)'; do
+  refuses "type Mode = $case | y
+Mode is Settings { x as :any_order }
+data Unit { mode: Mode }" 'mode: :y' "$no_list"
+done
+
+list_in_key="A Map's key can't have a list that's matched by name or in any order, and \`x\` is one."
+
+# A list of the type $2 can't be declared as $1 anywhere inside a Map's key.
+refuses_list_in_key() {
+  for key in 'Name' 'Holder<List<Name?>>' 'Mode'; do
+    refuses "$holders
+data Name { first: Int, x: $2 }
+Name is Settings { x as $1 }
+type Mode = first | x($2)
+Mode is Settings { x as $1 }
+data Unit { loads: Map<$key, Int> }" 'loads: Map()' "$list_in_key"
+  done
+}
+
+refuses_list_in_key ':any_order' 'List<Int>'
+refuses_list_in_key ':any_order_within(2)' 'List<Int>?'
+
+# A constant can be declared for several fields.
+accepts 'const levels: tolerance.Tolerance = :any_order_within(1)
+data Unit { x: List<Int>, y: List<Int> }
+Unit is Settings { x as levels, y as levels }' 'x: [1, 5], y: []' 'x: [6, 2], y: []'
