@@ -11,6 +11,7 @@ pub type Tolerance =
   | exact
   | within(u64)
   | spellings(List<Text>)
+  | named_by(List<Text>)
   | any_order
   | any_order_within(u64)
   | any_order_spellings(List<Text>)
@@ -18,7 +19,7 @@ pub type Tolerance =
 // What each value in the field is held to, however its list is matched.
 pub fn Tolerance.for_values(self) -> Tolerance {
   match self {
-    :exact | :any_order => :exact
+    :exact | :named_by(_) | :any_order => :exact
     :within(margin) | :any_order_within(margin) => :within(margin)
     :spellings(accepted) | :any_order_spellings(accepted) => :spellings(accepted)
   }
@@ -60,6 +61,7 @@ Tolerance is Shown {
       :exact => "exact"
       :within(margin) => "±{margin}"
       :spellings(accepted) => "spellings {accepted.map(each => quoted(each)).join(", ")}"
+      :named_by(fields) => "named by {fields.join(", ")}"
       :any_order | :any_order_within(_) | :any_order_spellings(_) => "{@for_values()}, in any order"
     }
   }

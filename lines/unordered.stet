@@ -7,11 +7,22 @@ fn by_key<T: Settings>(items: [T], declared: Tolerance) -> Value {
   tolerance = declared.for_values()
   var parts = Map<Step, Part>(), seen = Map<Text, Int>()
   for item in items {
-    key: Text = if is_exact_part<T>(tolerance) { "{item.exact_parts()}" } else { "item" }
-    parts[key_step(key, edit seen)] = to_part(item, tolerance)
+    part = to_part(item, tolerance)
+    key: Text = match declared {
+      :named_by(fields) => "{name_of(part.value, fields)}"
+      else => if is_exact_part<T>(tolerance) { "{item.exact_parts()}" } else { "item" }
+    }
+
+    parts[key_step(key, edit seen)] = part
   }
 
   :group(:unordered_list, parts)
+}
+
+// Keeps just the fields that name an item, in the record's order.
+fn name_of(item: Value, fields: [Text]) -> Value {
+  :group(:record, parts) = item else panic("the build refuses to name anything but a record")
+  :group(:record, parts.filter((step, _) => step is :field(name) and fields.has(name)))
 }
 
 // This goes by the type, so that an item keeps its key when an optional Map in it comes or goes.
