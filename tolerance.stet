@@ -51,13 +51,19 @@ pub trait Settings reads {
   // match only if what's left of them is the same.
   internal exact_parts(self) -> Value uses nothing { @to_value(:exact) }
 
-  // Stops the build if a tolerance is declared anywhere inside this type, which is in a Map's key.
-  // `seen` names the types that were checked already, since one may hold itself.
-  internal check_in_key(edit _seen: Set<Text>) fails Refused uses nothing {}
+  // Finds something inside this type that unfits it for a Map's key or an item's name. `seen` names
+  // the types that were searched already, since one may hold itself.
+  internal find_leeway(edit _seen: Set<Text>) -> Leeway? uses nothing { none }
 
   // Stops the build unless `field`, which has this type and says how to match a list, reaches one.
   internal check_list(field: Field) fails Refused uses nothing {
-    field.refuse("is matched in any order, but it reaches no list")
+    way = if field.declared is :named_by(_) { "by name" } else { "in any order" }
+    field.refuse("is matched {way}, but it reaches no list")
+  }
+
+  // Stops the build unless the items of `list`, which have this type, can go by the fields `names`.
+  internal check_names(list: Field, _names: [Text]) fails Refused uses nothing {
+    list.refuse(not_records)
   }
 }
 

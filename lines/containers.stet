@@ -5,7 +5,7 @@ part of tolerance
 Optional<T: Settings> is Settings {
   contents = T.contents
   is_unordered = T.is_unordered
-  fn check_in_key(edit seen: Set<Text>) { T.check_in_key(edit seen) }
+  fn find_leeway(edit seen: Set<Text>) -> Leeway? { T.find_leeway(edit seen) }
   fn check_list(field: Field) { T.check_list(field) }
 
   fn to_value(self, tolerance: Tolerance) -> Value {
@@ -31,24 +31,24 @@ fn present(take held: Value) -> Value {
 
 List<T: Settings> is Settings {
   contents = T.contents
-  fn check_in_key(edit seen: Set<Text>) { T.check_in_key(edit seen) }
-  fn check_list(_field: Field) {}
+  fn find_leeway(edit seen: Set<Text>) -> Leeway? { T.find_leeway(edit seen) }
+  fn check_list(field: Field) { check_items<T>(field) }
   fn to_value(self, tolerance: Tolerance) -> Value { list_value(self, tolerance) }
   fn exact_parts(self) -> Value { exact_items(self) }
 }
 
 Slice<T: Settings> is Settings {
   contents = T.contents
-  fn check_in_key(edit seen: Set<Text>) { T.check_in_key(edit seen) }
-  fn check_list(_field: Field) {}
+  fn find_leeway(edit seen: Set<Text>) -> Leeway? { T.find_leeway(edit seen) }
+  fn check_list(field: Field) { check_items<T>(field) }
   fn to_value(self, tolerance: Tolerance) -> Value { list_value(self, tolerance) }
   fn exact_parts(self) -> Value { exact_items(self) }
 }
 
 Array<T: Settings, n> is Settings {
   contents = T.contents
-  fn check_in_key(edit seen: Set<Text>) { T.check_in_key(edit seen) }
-  fn check_list(_field: Field) {}
+  fn find_leeway(edit seen: Set<Text>) -> Leeway? { T.find_leeway(edit seen) }
+  fn check_list(field: Field) { check_items<T>(field) }
   fn to_value(self, tolerance: Tolerance) -> Value { list_value(self, tolerance) }
   fn exact_parts(self) -> Value { exact_items(self) }
 }
@@ -56,6 +56,7 @@ Array<T: Settings, n> is Settings {
 Map<K: Settings + Key, V: Settings> is Settings {
   contents = V.contents
   is_unordered = true
+  fn find_leeway(edit _seen: Set<Text>) -> Leeway? { :map }
   fn check_list(field: Field) { V.check_list(field) }
   fn to_value(self, tolerance: Tolerance) -> Value {
     _ = is_key_checked<K>
@@ -71,6 +72,7 @@ Map<K: Settings + Key, V: Settings> is Settings {
 // A member goes by the parts of it that have to be exact, so that the rest may stray.
 Set<T: Settings + Key> is Settings {
   is_unordered = true
+  fn find_leeway(edit _seen: Set<Text>) -> Leeway? { :set }
   fn to_value(self, _tolerance: Tolerance) -> Value {
     var parts = Map<Step, Part>(), seen = Map<Text, Int>()
     for member in self {

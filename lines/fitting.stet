@@ -9,7 +9,7 @@ const are_cases_checked<V: variant of Settings>: Bool = check_cases<V>()
 const is_key_checked<K: Settings>: Bool = check_key<K>()
 
 // A record's field or a variant's case, and what it declares.
-internal data Field { name: Str, at: Place, declared: Tolerance }
+internal data Field { name: Text, at: Place, declared: Tolerance }
 
 fn Field.refuse(self, problem: Str) { fail Refused { message: "`{@name}` {problem}.", at: @at } }
 
@@ -49,41 +49,97 @@ fn check_fit<T: Settings>(field: Field) {
 // A key is its entry's name. If it could stray, `compare` would have to guess which one was meant.
 fn check_key<K: Settings>() -> Bool {
   var seen = Set<Text>()
-  K.check_in_key(edit seen)
-  true
+
+  // Stet has no key with a Map or a Set.
+  :declared(field) = K.find_leeway(edit seen) else return true
+  problem: Text = if field.declared.is_by_position() {
+    "a tolerance, and `{field.name}` declares one"
+  } else {
+    "{matched_list}, and `{field.name}` is one"
+  }
+
+  fail Refused { message: "A Map's key can't have {problem}.", at: field.at }
 }
 
-fn check_key_wrapper<W: wrapper of Settings>(edit seen: Set<Text>) {
-  if not seen.add(W.facts.full_name) { return }
-  for _part<F> in W { F.check_in_key(edit seen) }
+const matched_list = "a list that's matched by name or in any order"
+
+const not_records =
+  "is matched by name, but its items aren't records that are compared field by field"
+
+fn check_items<T: Settings>(list: Field) {
+  :named_by(names) = list.declared else return
+  if names.is_empty() { list.refuse("is matched by name, but no field is given") }
+  T.check_names(list, names)
 }
 
-fn check_key_fields<R: record of Settings>(edit seen: Set<Text>) {
-  if not seen.add(R.facts.full_name) { return }
+fn check_name_fields<R: record of Settings>(list: Field, names: [Text]) {
+  if R.facts.is_tuple { list.refuse(not_records) }
+  for name in names {
+    if name_problem<R>(name) is some(problem) {
+      list.refuse("is named by `{name}`, which {problem}")
+    }
+  }
+}
+
+fn name_problem<R: record of Settings>(name: Str) -> Text? {
   for part<F> in R {
-    check_exact(part.name, part.place, part.note else :exact)
-    F.check_in_key(edit seen)
+    if part.name == name {
+      var seen = Set<Text>()
+      field = Field { name: part.name, at: part.place, declared: part.note else :exact }
+      return "has {try leeway_in<F>(field, edit seen)}"
+    }
+  }
+
+  if R.facts.skipped.has(name) { "is skipped" } else { "isn't a field of its items" }
+}
+
+// What lets two values match though they don't print alike.
+internal type Leeway = declared(Field) | map | set
+
+Leeway is Shown {
+  fn text(self) -> Text {
+    match self {
+      :map => "a Map"
+      :set => "a Set"
+      :declared(field) => match field.declared {
+        :within(_) => "a margin, on `{field.name}`"
+        :spellings(_) => "spellings, on `{field.name}`"
+        else => "{matched_list}, `{field.name}`"
+      }
+    }
   }
 }
 
-fn check_key_cases<V: variant of Settings>(edit seen: Set<Text>) {
-  if not seen.add(V.facts.full_name) { return }
+fn leeway_in<T: Settings>(field: Field, edit seen: Set<Text>) -> Leeway? {
+  if field.declared is :exact { T.find_leeway(edit seen) } else { :declared(field) }
+}
+
+fn leeway_in_wrapper<W: wrapper of Settings>(edit seen: Set<Text>) -> Leeway? {
+  if not seen.add(W.facts.full_name) { return none }
+  for _part<F> in W { return F.find_leeway(edit seen) }
+  panic("a wrapper has one part")
+}
+
+fn leeway_in_fields<R: record of Settings>(edit seen: Set<Text>) -> Leeway? {
+  if not seen.add(R.facts.full_name) { return none }
+  for part<F> in R {
+    field = Field { name: part.name, at: part.place, declared: part.note else :exact }
+    if leeway_in<F>(field, edit seen) is some(found) { return found }
+  }
+
+  none
+}
+
+fn leeway_in_cases<V: variant of Settings>(edit seen: Set<Text>) -> Leeway? {
+  if not seen.add(V.facts.full_name) { return none }
   for case in V {
-    check_exact(case.name, case.place, case.note else :exact)
-    for _part<F> in case { F.check_in_key(edit seen) }
-  }
-}
-
-fn check_exact(name: Str, at: Place, tolerance: Tolerance) {
-  if not tolerance.is_by_position() {
-    message =
-      "A Map's key can't have a list that's matched by name or in any order, and `{name}` is one."
-    fail Refused { message, at }
+    field = Field { name: case.name, at: case.place, declared: case.note else :exact }
+    for _part<F> in case {
+      if leeway_in<F>(field, edit seen) is some(found) { return found }
+    }
   }
 
-  if tolerance is not :exact {
-    fail Refused { message: "A Map's key can't have a tolerance, and `{name}` declares one.", at }
-  }
+  none
 }
 
 fn wrapped_contents<W: wrapper of Settings>() -> Contents {

@@ -11,10 +11,14 @@ every Decimal is Settings {
 every wrapper of Settings is Settings {
   contents = wrapped_contents<Self>()
   is_unordered = wraps_unordered<Self>()
-  fn check_in_key(edit seen: Set<Text>) { check_key_wrapper<Self>(edit seen) }
+  fn find_leeway(edit seen: Set<Text>) -> Leeway? { leeway_in_wrapper<Self>(edit seen) }
 
   fn check_list(field: Field) {
     for _part<F> in Self { F.check_list(field) }
+  }
+
+  fn check_names(list: Field, names: [Text]) {
+    for _part<F> in Self { F.check_names(list, names) }
   }
 
   fn to_value(self, tolerance: Tolerance) -> Value {
@@ -36,7 +40,8 @@ every FromText is Settings {
 
 every record of Settings is Settings {
   contents = record_contents<Self>()
-  fn check_in_key(edit seen: Set<Text>) { check_key_fields<Self>(edit seen) }
+  fn find_leeway(edit seen: Set<Text>) -> Leeway? { leeway_in_fields<Self>(edit seen) }
+  fn check_names(list: Field, names: [Text]) { check_name_fields<Self>(list, names) }
   fn to_value(self, tolerance: Tolerance) -> Value { record_value(self, tolerance) }
   fn exact_parts(self) -> Value {
     var parts = Map<Step, Part>()
@@ -51,7 +56,7 @@ every record of Settings is Settings {
 }
 
 every variant of Settings is Settings {
-  fn check_in_key(edit seen: Set<Text>) { check_key_cases<Self>(edit seen) }
+  fn find_leeway(edit seen: Set<Text>) -> Leeway? { leeway_in_cases<Self>(edit seen) }
 
   fn to_value(self, _tolerance: Tolerance) -> Value {
     _ = are_cases_checked<Self>
