@@ -94,3 +94,37 @@ test "long paths through every kind of container are reported in good time" {
   expect report.map(drift => (drift.steps.size, drift.steps.first(), drift.steps.last()))
     == List.filled_by(100, i => (4003, some(Step.field("held")), some(Step.index(i))))
 }
+
+data Route { prefix: Text, metric: Int }
+data Router { routes: List<Route> = [], pool: List<Route> = [], levels: List<Int> = [] }
+
+Router is Settings {
+  routes as :named_by(["prefix"]), pool as :any_order, levels as :any_order_within(2)
+}
+
+fn shuffled<T: Copy>(items: [T]) -> List<T> {
+  var rng = random.new(1), result = copy items
+  rng.shuffle(edit result)
+  result
+}
+
+test "a shuffled table of 100,000 routes is compared in good time" {
+  set_time_limit(120s)
+  routes = List.filled_by(100_000, i => Route { prefix: "net {i}", metric: 1 })
+  changed = shuffled([Route { prefix: "net 0", metric: 2 }] + routes[1..] + [routes[9]])
+  expect paths(Router { routes }, Router { routes: changed })
+    == [`held.routes[{prefix: "net 0"}].metric`, `held.routes[{prefix: "net 9"} #2]`]
+  expect paths(Router { pool: routes }, Router { pool: changed }).size == 3
+}
+
+test "so are many repeats, and many items that are all within their margin" {
+  set_time_limit(120s)
+  route = Route { prefix: "net", metric: 1 }
+  baseline = Router { pool: List.filled(size, route), levels: numbers() }
+  reported = Router {
+    pool: List.filled(size - 1, route),
+    levels: shuffled(numbers().map(n => n + 2)),
+  }
+
+  expect paths(baseline, reported) == [`held.pool[{prefix: "net", metric: 1} #70000]`]
+}
