@@ -7,7 +7,7 @@ pub fn low_to_high(parts: [read Part]) -> List<Int> {
   var positions = List.filled_by(parts.size, position => position)
   if parts.size > 1 {
     keys = parts.map(part => sort_key(part.value))
-    positions.sort_with((a, b) => keys[a] < keys[b])
+    positions.sort_by(position => keys[position][..])
   }
 
   positions
@@ -42,10 +42,14 @@ fn add_value(value: Value, edit key: List<u8>, edit own_orders: List<u8>) {
   }
 }
 
-// With its sign bit flipped, a negative number sorts first.
+// The first byte has the number's sign and length, and the rest are as many of its bytes as it
+// needs.
 fn add_number(n: i128, edit key: List<u8>) {
-  key.put_be64(u64.wrap(n >> 64) ^ (1 << 63))
-  key.put_be64(u64.wrap(n))
+  var length = 0
+  while length < 16 and n >> (8 * length) is not -1 | 0 { length += 1 }
+
+  key.push(u8(if n < 0 { 16 - length } else { 17 + length }))
+  for at in reverse 0..length { key.push(u8.wrap(n >> (8 * at))) }
 }
 
 // -0.0 matches 0.0 and prints as it does, so it has to sort as it does too.
@@ -75,7 +79,7 @@ fn add_group(shape: Shape, parts: Map<Step, Part>, edit key: List<u8>, edit own_
     entries.sort()
     for (entry, position) in entries {
       key.extend(entry)
-      own_orders.put_be64(u64(position))
+      add_number(position, edit own_orders)
     }
   } else {
     for _, part in parts {

@@ -49,6 +49,15 @@ test "numbers and times sort by size" (
   expect is_lower(:moment(times.0), :moment(times.1)) == (times.0 < times.1)
 }
 
+test "that's so on both sides of each length in bytes" {
+  var edges = [i128.min_value(), i128.max_value()].list()
+  for bit in 0..127 by 4 {
+    for near in -1..=1 { edges += [(i128(1) << bit) + near, -(i128(1) << bit) + near] }
+  }
+
+  expect_rising(Set.of(edges).keys().sorted().map(n => Value.integer(n)))
+}
+
 test "floats sort by size, with NaN last, and both zeros as one" {
   rising = [-F64.infinity(), -10.0, -0.5, 0.0, 0.25, 9.0, 10.0, F64.infinity(), F64.nan()]
   expect_rising(rising.map(x => Value.float(x)))

@@ -60,9 +60,9 @@ Map<K: Settings + Key, V: Settings> is Settings {
   fn check_list(field: Field) { V.check_list(field) }
   fn to_value(self, tolerance: Tolerance) -> Value {
     _ = is_key_checked<K>
-    var parts = Map<Step, Part>(), seen = Map<Text, Int>()
+    var parts = Map<Step, Part>(), counts = Map<Text, Int>()
     for key, value in self {
-      parts[key_step("{key.to_value(:exact)}", edit seen)] = to_part(value, tolerance)
+      add_entry("{key.to_value(:exact)}", to_part(value, tolerance), edit parts, edit counts)
     }
 
     :group(:map, parts)
@@ -74,20 +74,30 @@ Set<T: Settings + Key> is Settings {
   is_unordered = true
   fn find_leeway(edit _seen: Set<Text>) -> Leeway? { :set }
   fn to_value(self, _tolerance: Tolerance) -> Value {
-    var parts = Map<Step, Part>(), seen = Map<Text, Int>()
+    var parts = Map<Step, Part>(), counts = Map<Text, Int>()
     for member in self {
-      parts[key_step("{member.exact_parts()}", edit seen)] = to_part(member, :exact)
+      add_entry("{member.exact_parts()}", to_part(member, :exact), edit parts, edit counts)
     }
 
     :group(:set, parts)
   }
 }
 
-// Keys that print alike are numbered, so that none is lost.
-fn key_step(text: Str, edit seen: Map<Text, Int>) -> Step {
-  edit count = seen.get_or_insert(text, 0)
-  count += 1
-  pairing.numbered_key(text, count)
+// Keys that print alike are numbered, so that none is lost. `counts` has only those that repeat.
+fn add_entry(
+  take key: Text,
+  take part: Part,
+  edit parts: Map<Step, Part>,
+  edit counts: Map<Text, Int>,
+) {
+  var step = Step.key(key)
+  if parts.has(step) and step is :key(text) {
+    edit count = counts.get_or_insert(text, 1)
+    count += 1
+    step = pairing.numbered_key(text, count)
+  }
+
+  parts[step] = part
 }
 
 fn list_value(items: [any Settings], tolerance: Tolerance) -> Value {

@@ -5,7 +5,7 @@ part of tolerance
 // The items keep their own order, but each is reached by a key, as a Set's member is.
 fn by_key<T: Settings>(items: [T], declared: Tolerance) -> Value {
   tolerance = declared.for_values()
-  var parts = Map<Step, Part>(), seen = Map<Text, Int>()
+  var parts = Map<Step, Part>(), counts = Map<Text, Int>()
   for item in items {
     part = to_part(item, tolerance)
     key: Text = match declared {
@@ -13,7 +13,7 @@ fn by_key<T: Settings>(items: [T], declared: Tolerance) -> Value {
       else => if is_exact_part<T>(tolerance) { "{item.exact_parts()}" } else { "item" }
     }
 
-    parts[key_step(key, edit seen)] = part
+    add_entry(key, part, edit parts, edit counts)
   }
 
   :group(:unordered_list, parts)
