@@ -3,7 +3,7 @@
 // file.
 
 import ./core/drifts { Drift, drifts_between, has_drifted, is_complete, is_real, part_at }
-import ./core/pairing { avoids_lookalikes, is_renumbering }
+import ./core/pairing { avoids_lookalikes, inner, is_renumbering }
 import ./core/values { Part, Step, Value, unnumbered }
 import ./tolerance { Settings, compare, snapshot }
 
@@ -152,6 +152,15 @@ pub proof fn absent_matches_only_absent(baseline: Part, reported: Part, steps: L
   }
 }
 
+pub proof fn what_one_side_lacks_is_reported(baseline: Part, reported: Part, steps: List<Step>) {
+  claim if (part_at(baseline, steps).value is :missing)
+      != (part_at(reported, steps).value is :missing) {
+    flags(drifts_between(baseline, reported), steps)
+  }
+
+  reports_what_drifted(baseline, reported, steps)
+}
+
 pub proof fn nothing_drifts_from_itself(settings: Part) {
   claim drifts_between(settings, settings).is_empty()
 }
@@ -199,12 +208,7 @@ proof fn keeps_each_value(baseline: Part, before: Part, after: Part, steps: [Ste
       and after.value is :group(_, now)
       and was.entry_list().find_where(entry => entry.key == steps[0]) is some(i) {
     entry = now.entry_list()[i]
-    keeps_each_value(
-      pairing.inner(baseline, entry.key),
-      was.entry_list()[i].value,
-      entry.value,
-      steps[1..],
-    )
+    keeps_each_value(inner(baseline, entry.key), was.entry_list()[i].value, entry.value, steps[1..])
   }
 }
 
@@ -297,6 +301,74 @@ pub fn compare_lists(baseline: ListSample, reported: ListSample) -> List<Drift> 
   }
 
   compare(baseline, reported)
+}
+
+pub data UnorderedSample { levels: List<Int> }
+UnorderedSample is Settings { levels as :any_order_within(2) }
+
+spec fn is_near(a: Int, b: Int) -> Bool { a - b <= 2 and b - a <= 2 }
+
+// The part has these levels in this order, whatever their keys are.
+spec fn has_levels(part: Part, levels: [Int]) -> Bool {
+  part.value is :group(:unordered_list, entries)
+    and entries.size == levels.size
+    and every i, entry in entries.entry_list() {
+      entry.value.value is :integer(n) and n == levels[i] and entry.value.tolerance == :within(2)
+    }
+}
+
+proof fn pairing_keeps_levels(baseline: Part, before: Part, after: Part, levels: [Int]) {
+  require is_renumbering(baseline, before, after) and has_levels(before, levels)
+  claim has_levels(after, levels)
+}
+
+proof fn levels_meet(baseline: Part, paired: Part, expected: [Int], found: [Int]) {
+  require has_levels(baseline, expected) and has_levels(paired, found)
+  require every step: Step { not has_drifted(inner(baseline, step), inner(paired, step)) }
+  claim every a in expected {
+    any b in found { is_near(a, b) }
+  }
+
+  claim every b in found {
+    any a in expected { is_near(a, b) }
+  }
+
+  claim expected.size == found.size
+}
+
+// An empty report means that the lists are as long as each other, and that no level is far from all
+// of the other side's.
+pub fn compare_unordered(baseline: UnorderedSample, reported: UnorderedSample) -> List<Drift> {
+  claim if result.is_empty() {
+    baseline.levels.size == reported.levels.size
+      and (every a in baseline.levels {
+        any b in reported.levels { is_near(a, b) }
+      })
+      and (every b in reported.levels {
+        any a in baseline.levels { is_near(a, b) }
+      })
+  }
+
+  report = compare(baseline, reported)
+  spec paired = pairing.paired(snapshot(baseline), snapshot(reported))
+  spec expected = inner(snapshot(baseline), :field("levels"))
+  spec before = inner(snapshot(reported), :field("levels"))
+  spec found = inner(paired, :field("levels"))
+  prove has_levels(expected, baseline.levels) and has_levels(before, reported.levels)
+  prove is_renumbering(expected, before, found)
+  proof pairing_keeps_levels(expected, before, found, reported.levels)
+  if report.is_empty() {
+    prove every step: Step { not has_drifted(inner(expected, step), inner(found, step)) } by {
+      prove not has_drifted(
+        part_at(snapshot(baseline), [:field("levels"), step]),
+        part_at(paired, [:field("levels"), step]),
+      )
+    }
+
+    proof levels_meet(expected, found, baseline.levels, reported.levels)
+  }
+
+  report
 }
 
 pub type Speed = off | ramp(from: Int, to: Int)

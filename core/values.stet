@@ -60,11 +60,17 @@ Tolerance is Shown {
     match self {
       :exact => "exact"
       :within(margin) => "±{margin}"
-      :spellings(accepted) => "spellings {accepted.map(each => quoted(each)).join(", ")}"
+      :spellings(accepted) => spellings_text(accepted)
       :named_by(fields) => "named by {fields.join(", ")}"
-      :any_order | :any_order_within(_) | :any_order_spellings(_) => "{@for_values()}, in any order"
+      :any_order => "exact, in any order"
+      :any_order_within(margin) => "±{margin}, in any order"
+      :any_order_spellings(accepted) => "{spellings_text(accepted)}, in any order"
     }
   }
+}
+
+fn spellings_text(accepted: [Text]) -> Text {
+  "spellings {accepted.map(each => quoted(each)).join(", ")}"
 }
 
 // Text is quoted and escaped, so a device can't pass for `absent`, or add a line to a report.

@@ -90,11 +90,16 @@ fn add_entry(
   edit parts: Map<Step, Part>,
   edit counts: Map<Text, Int>,
 ) {
+  claim parts.size == old parts.size + 1
+  claim identical(parts.entry_list()[old parts.size].value, part)
+  claim every i, entry in (old parts).entry_list() { identical(parts.entry_list()[i], entry) }
+
   var step = Step.key(key)
   if parts.has(step) and step is :key(text) {
     edit count = counts.get_or_insert(text, 1)
     count += 1
     step = pairing.numbered_key(text, count)
+    if parts.has(step) { panic("no key prints with a number by itself") }
   }
 
   parts[step] = part

@@ -4,6 +4,13 @@ part of tolerance
 
 // The items keep their own order, but each is reached by a key, as a Set's member is.
 fn by_key<T: Settings>(items: [T], declared: Tolerance) -> Value {
+  // Every item is there once, however many go by one key, and nothing else is.
+  claim result is :group(:unordered_list, listed)
+    and listed.size == items.size
+    and every i, entry in listed.entry_list() {
+      identical(entry.value, to_part(items[i], declared.for_values()))
+    }
+
   tolerance = declared.for_values()
   var parts = Map<Step, Part>(), counts = Map<Text, Int>()
   for item in items {
