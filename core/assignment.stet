@@ -59,46 +59,79 @@ fn solve(costs: Costs) -> Solution {
   solution
 }
 
-// Seats one more row, by the cheapest chain of moves that ends in a free column. It finds that by
-// Dijkstra's search.
+// The state of Dijkstra's search for the cheapest chain of moves that ends in a free column.
+data Chains {
+  offers: List<Int>,   // For each column, its price plus the least that a known chain to it adds.
+  movers: List<Size>,  // For each column, the row that would move into it.
+  extra: Int = 0,
+  reached: List<Size> = [],  // The columns that have a chain which adds no more than `extra`.
+  end: Size? = none,         // A free one of those.
+}
+
+// Seats one more row, by the cheapest chain of moves, and sets the prices to show it.
 fn Solution.add_row(edit self, costs: Costs, new_row: Size) {
-  // For each column, the least that a chain to it is known to add, and the row that would move in.
-  var extras = List.filled(costs.columns, Int.max_value())
-  var movers = List<Size>.filled(costs.columns, new_row)
-  var open = List<Size>.filled_by(costs.columns, column => column), passed = List<Size>()
-  var row = new_row, last: Size = 0, extra = 0
-  while row < costs.rows {
-    decreases open.size
-
-    (cells, start) = (costs.row(row), extra - @row_prices[row])
-    var nearest = 0, least = Int.max_value()
-    for at, column in open {
-      by_row = start + cells[column] - @column_prices[column]
-      if by_row < extras[column] { (extras[column], movers[column]) = (by_row, row) }
-
-      // A free column wins a tie, since it ends the search.
-      rank = 2 * extras[column] + Int(@holders[column] < costs.rows)
-      if rank < least { (nearest, least) = (at, rank) }
-    }
-
-    last = open.swap_remove(nearest)
-    passed.push(last)
-    (row, extra) = (@holders[last], extras[last])
+  chains = @find_chain(costs, new_row)
+  @row_prices[new_row] += chains.extra
+  for column in chains.reached {
+    rise = chains.extra - (chains.offers[column] - @column_prices[column])
+    @column_prices[column] -= rise
+    if @holders[column] < costs.rows { @row_prices[@holders[column]] += rise }
   }
 
-  @row_prices[new_row] += extra
-  for column in passed[..passed.size - 1] {
-    @row_prices[@holders[column]] += extra - extras[column]
-    @column_prices[column] -= extra - extras[column]
+  var column = chains.end else panic("there are enough columns")
+  for _ in chains.reached {
+    mover = chains.movers[column]
+    @holders[column] = mover
+    column = replace(edit @columns[mover], column)
+    if mover == new_row { break }
+  }
+}
+
+fn Solution.find_chain(self, costs: Costs, new_row: Size) -> Chains {
+  var row = new_row
+  var chains = Chains {
+    offers: List.filled(costs.columns, Int.max_value()),
+    movers: List.filled(costs.columns, new_row),
   }
 
-  // The chain's columns were passed in order, so this meets them from its end.
-  for column in reverse passed {
-    if column == last {
-      @holders[column] = movers[column]
-      last = replace(edit @columns[movers[column]], column)
-      if movers[column] == new_row { break }
+  for turn in 0..costs.columns {
+    @follow(row, costs.row(row), edit chains)
+    if turn == chains.reached.size { @reach_further(edit chains) }
+    if chains.end is not none { break }
+    row = @holders[chains.reached[turn]]
+  }
+
+  chains
+}
+
+// Tries moving `row`, whose costs are `cells`, to each column.
+fn Solution.follow(self, row: Size, cells: [u32], edit chains: Chains) {
+  start = chains.extra - @row_prices[row]
+  for column, cell in cells {
+    if start + cell < chains.offers[column] {
+      chains.offers[column] = start + cell
+      chains.movers[column] = row
+      @reach_if_near(column, edit chains)
     }
+  }
+}
+
+// Raises `extra` just enough to reach another column.
+fn Solution.reach_further(self, edit chains: Chains) {
+  var least = Int.max_value()
+  for column, price in @column_prices {
+    added = chains.offers[column] - price
+    if added > chains.extra { least = min(least, added) }
+  }
+
+  chains.extra = least
+  for column in 0..@holders.size { @reach_if_near(column, edit chains) }
+}
+
+fn Solution.reach_if_near(self, column: Size, edit chains: Chains) {
+  if chains.offers[column] - @column_prices[column] == chains.extra {
+    chains.reached.push(column)
+    if @holders[column] == @columns.size { chains.end = column }
   }
 }
 
