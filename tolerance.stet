@@ -41,9 +41,6 @@ pub trait Settings reads {
 
   internal const contents: Contents = :other
 
-  // True of a Map or a Set, and of an optional or a wrapper that holds one.
-  internal const is_unordered: Bool = false
-
   // `tolerance` is that of the field that holds the value, which a list passes on to its items.
   internal to_value(self, tolerance: Tolerance) -> Value uses nothing
 
@@ -51,8 +48,11 @@ pub trait Settings reads {
   // match only if what's left of them is the same.
   internal exact_parts(self) -> Value uses nothing { @to_value(:exact) }
 
-  // Finds something inside this type that unfits it for a Map's key or an item's name. `seen` names
-  // the types that were searched already, since one may hold itself.
+  // True of a Map or a Set, and of an optional or a wrapper that holds one. `seen` names the types
+  // that were searched already, since one may hold itself.
+  internal leads_to_map_or_set(edit _seen: Set<Text>) -> Bool uses nothing { false }
+
+  // Finds something inside this type that unfits it for a Map's key or an item's name.
   internal find_leeway(edit _seen: Set<Text>) -> Leeway? uses nothing { none }
 
   // Stops the build unless `field`, which has this type and says how to match a list, reaches one.

@@ -4,7 +4,7 @@ part of tolerance
 
 Optional<T: Settings> is Settings {
   contents = T.contents
-  is_unordered = T.is_unordered
+  fn leads_to_map_or_set(edit seen: Set<Text>) -> Bool { T.leads_to_map_or_set(edit seen) }
   fn find_leeway(edit seen: Set<Text>) -> Leeway? { T.find_leeway(edit seen) }
   fn check_list(field: Field) { T.check_list(field) }
 
@@ -55,7 +55,7 @@ Array<T: Settings, n> is Settings {
 
 Map<K: Settings + Key, V: Settings> is Settings {
   contents = V.contents
-  is_unordered = true
+  fn leads_to_map_or_set(edit _seen: Set<Text>) -> Bool { true }
   fn find_leeway(edit _seen: Set<Text>) -> Leeway? { :map }
   fn check_list(field: Field) { V.check_list(field) }
   fn to_value(self, tolerance: Tolerance) -> Value {
@@ -71,7 +71,7 @@ Map<K: Settings + Key, V: Settings> is Settings {
 
 // A member goes by the parts of it that have to be exact, so that the rest may stray.
 Set<T: Settings + Key> is Settings {
-  is_unordered = true
+  fn leads_to_map_or_set(edit _seen: Set<Text>) -> Bool { true }
   fn find_leeway(edit _seen: Set<Text>) -> Leeway? { :set }
   fn to_value(self, _tolerance: Tolerance) -> Value {
     var parts = Map<Step, Part>(), counts = Map<Text, Int>()

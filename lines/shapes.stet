@@ -10,7 +10,7 @@ every Decimal is Settings {
 // A refined or distinct type, a Box or a Frozen is compared as what's inside it.
 every wrapper of Settings is Settings {
   contents = wrapped_contents<Self>()
-  is_unordered = wraps_unordered<Self>()
+  fn leads_to_map_or_set(edit seen: Set<Text>) -> Bool { wraps_map_or_set<Self>(edit seen) }
   fn find_leeway(edit seen: Set<Text>) -> Leeway? { leeway_in_wrapper<Self>(edit seen) }
 
   fn check_list(field: Field) {

@@ -34,7 +34,7 @@ fn name_of(item: Value, fields: [Text]) -> Value {
 
 // This goes by the type, so that an item keeps its key when an optional Map in it comes or goes.
 fn is_exact_part<T: Settings>(declared: Tolerance) -> Bool {
-  declared is :exact and not T.is_unordered
+  declared is :exact and not is_map_or_set<T>
 }
 
 fn exact_part(value: any Settings) -> Part {
@@ -50,7 +50,15 @@ fn exact_items<T: Settings>(items: [T]) -> Value {
   :group(:list, parts)
 }
 
-fn wraps_unordered<W: wrapper of Settings>() -> Bool {
-  for _part<F> in W { return F.is_unordered }
+const is_map_or_set<T: Settings>: Bool = find_map_or_set<T>()
+
+fn find_map_or_set<T: Settings>() -> Bool {
+  var seen = Set<Text>()
+  T.leads_to_map_or_set(edit seen)
+}
+
+fn wraps_map_or_set<W: wrapper of Settings>(edit seen: Set<Text>) -> Bool {
+  if not seen.add(W.facts.full_name) { return false }
+  for _part<F> in W { return F.leads_to_map_or_set(edit seen) }
   panic("a wrapper has one part")
 }

@@ -196,6 +196,9 @@ Unit is Settings { loads as :within(2) }' \
 accepts 'type Nest = distinct List<Nest>
 data Unit { loads: Map<Nest, Int> }' 'loads: Map()' 'loads: Map()'
 
+accepts 'type Count = distinct Box<Count>?
+data Unit { counts: Set<List<Count>> }' 'counts: Set()' 'counts: Set()'
+
 # The field `x`, of the type $2, can't be declared as $1. The message is $3, and $4 has other types.
 refuses_list() {
   refuses "$4
