@@ -2,8 +2,8 @@
 
 ## Open questions
 - **Is it right that gained lookalikes are numbered from low to high?** They used to be numbered in
-  the unit's order, but then reordering the unit's items changes their paths, against rule 7. They're
-  still listed in the unit's order, so `#3` may come before `#2`.
+  the unit's order, but then reordering the unit's items changes their paths, against rule 7.
+  They're still listed in the unit's order, so `#3` may come before `#2`.
 
 ## Rules that must always hold
 1. A field that stays within its declared tolerance is never reported.
