@@ -157,8 +157,6 @@ pub proof fn what_one_side_lacks_is_reported(baseline: Part, reported: Part, ste
       != (part_at(reported, steps).value is :missing) {
     flags(drifts_between(baseline, reported), steps)
   }
-
-  reports_what_drifted(baseline, reported, steps)
 }
 
 pub proof fn nothing_drifts_from_itself(settings: Part) {

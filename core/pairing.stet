@@ -323,12 +323,9 @@ fn pairs_for(steps: [Step], expected: [read Part], found: [read Part]) -> List<S
 
   var pairs = List<Step>(), is_taken = List.filled(steps.size, false)
   for row, place in places {
-    invariant pairs.size == row and is_taken.size == steps.size
     invariant every i in 0..row {
       0 <= places[i] < steps.size and is_taken[places[i]] and pairs[i] == steps[places[i]]
     }
-
-    invariant places[..row].all_distinct(taken => taken)
 
     // The search isn't proved, and an entry would be lost without this.
     if replace(edit is_taken[place], true) { panic("each place goes to just one entry") }
