@@ -130,6 +130,16 @@ test "that's so of the entries that are left, once the unchanged ones are paired
   ]
 }
 
+test "the baseline's lowest chooses first, if neither side has fewer" {
+  // Each is furthest from the one opposite it, so there are two best ways, which both cross.
+  baseline = one_bank([(1, 1, 0, 0), (2, 0, 1, 0), (3, 0, 0, 1)])
+  reported = one_bank([(11, 0, 1, 1), (12, 1, 0, 1), (13, 1, 1, 0)])
+  expect compare(baseline, reported)
+      .filter(drift => drift.steps.last() == Step.field("0"))
+      .map(drift => "{drift.baseline} {drift.reported}")
+    == ["1 12", "2 13", "3 11"]
+}
+
 test "gained entries are numbered from low to high, and listed in the unit's order" {
   expect lines(one_bank<Int>([]), one_bank<Int>([10, 9])) == [
     "loads[\{bank: true} #2]: baseline missing, reported 10 (exact)",
