@@ -318,26 +318,15 @@ fn pairs_for(steps: [Step], expected: [read Part], found: [read Part]) -> List<S
   claim every step in result { steps.has(step) }
   claim if steps.all_distinct(step => step) { result.all_distinct(step => step) }
 
-  places = best_places(expected, found)
-  if places.size != found.size { panic("each entry gets a place") }
-
-  var pairs = List<Step>(), is_taken = List.filled(steps.size, false)
-  for row, place in places {
-    invariant every i in 0..row {
-      0 <= places[i] < steps.size and is_taken[places[i]] and pairs[i] == steps[places[i]]
-    }
-
-    // The search isn't proved, and an entry would be lost without this.
-    if replace(edit is_taken[place], true) { panic("each place goes to just one entry") }
-    pairs.push(steps[place])
-  }
-
-  pairs
+  best_places(expected, found).map(place => steps[place])
 }
 
 // For each of `found`, the position in `expected` of its pair. Those that are left over get the
 // places after the last, from low to high. Nothing here depends on the order that `found` came in.
 fn best_places(expected: [read Part], found: [read Part]) -> List<Int> {
+  claim result.size == found.size
+  claim result.all_distinct(place => place)
+
   if found.is_empty() { return [] }
 
   (expected_order, found_order) = (ordering.low_to_high(expected), ordering.low_to_high(found))
@@ -353,7 +342,17 @@ fn best_places(expected: [read Part], found: [read Part]) -> List<Int> {
     places[row] = expected.size + rank
   }
 
-  places.map(place => place else panic("each entry is paired or left over"))
+  // The search isn't proved, and an entry would be lost if it gave two of them one place.
+  var checked = List<Int>(), is_taken = List.filled(max(expected.size, found.size), false)
+  for row in 0..found.size {
+    invariant every place in checked { 0 <= place < is_taken.size and is_taken[place] }
+
+    place = places[row] else panic("each entry is paired or left over")
+    if replace(edit is_taken[place], true) { panic("each place goes to just one entry") }
+    checked.push(place)
+  }
+
+  checked
 }
 
 fn in_order(parts: [read Part], positions: [Int]) -> List<read Part> {
