@@ -1,20 +1,26 @@
 # Notes
 
 ## Open questions
-- **Is it right that gained lookalikes are numbered from low to high?** They used to be numbered in
-  the unit's order, but then reordering the unit's items changes their paths, against rule 7.
-  They're still listed in the unit's order, so `#3` may come before `#2`.
+- **Should an absent text match an empty one, if its default is `""` or a spelling of that?** A
+  default would make them match, but rule 3 and SPEC.md say that they never do. Rule 3 is kept, so
+  that pair is still a drift. Only `""` is taken to be empty, so 0 and false can match an absent
+  field.
 
 ## Rules that must always hold
 1. A field that stays within its declared tolerance is never reported.
 2. A field that strays beyond its tolerance is always reported, with both values and that tolerance.
-3. An absent optional field never matches one that's present but empty, in either direction.
+3. An absent optional field never matches one that's present but empty, in either direction,
+   whatever its default is.
 4. A record compared with itself, or with one that has the same values, gives an empty report.
 5. Every reported path names a field that exists in the record's type.
 6. Pairing lookalikes never loses, repeats or alters an entry.
 7. Reordering the unit's items, in a Map, a Set or a list that's matched by name or in any order,
    never changes which drifts are reported.
 8. Every item on either side is either matched with exactly one on the other side, or reported.
+9. A value that's beyond its field's tolerance from the default is always reported against an absent
+   one, in either direction.
+10. A record that declares no default gets the same report as it did before there were defaults, and
+    no slower.
 
 ## Other rules
 - Two different texts match only if both are accepted spellings. With the spellings "on" and "ON",
@@ -29,6 +35,9 @@
 - An optional record or list that only one side has is one drift, at that field. So is a variant
   whose case changed.
 - A present optional that holds none doesn't match an absent one.
+- A default on a variant's case is for each of the case's parts, and has to fit each.
+- An optional inside another optional takes no default. A refined, distinct or boxed optional does.
+- A default doesn't stand in for a field whose record is absent, or whose item is missing.
 - A variant's case that's named `absent` or `missing` prints with a colon before it.
 - Text prints in quotes, with every line break, control character and direction mark escaped. That
   includes a key in a path.
@@ -47,3 +56,5 @@
 - Lookalikes (README.md) are paired one to one, as many as can be, in the way that gives the fewest
   drifts, then in the way that leaves the most unchanged, and otherwise low with low. In a path, the
   baseline's second one has `#2` after it, and gained ones take the next numbers, from low to high.
+  They're still listed in the unit's order, so `#3` may come before `#2`.
+- In pairing lookalikes, an absent field and its default are no drift, but count as a change.
