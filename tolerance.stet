@@ -13,6 +13,8 @@ import ./core/pairing
 import ./core/values
 
 pub type Tolerance = values.Tolerance
+pub type Defaulted = values.Defaulted
+pub type Default = values.Default
 pub type Drift = drifts.Drift
 pub type Step = values.Step
 pub type Value = values.Value
@@ -32,6 +34,12 @@ pub fn compare<R: record of Settings>(baseline: R, reported: R) -> List<Drift> {
   claim if identical(baseline, reported) { result.is_empty() }
 
   pairing.drifts_once_paired(snapshot(baseline), snapshot(reported))
+}
+
+// Declares what an optional field counts as while it's absent, as in `mtu as defaults_to(1500)`, or
+// with a margin, `power as defaults_to(20, :within(2))`.
+pub fn defaults_to(value: any Settings, take tolerance: Tolerance = :exact) -> Tolerance {
+  :defaulted(Box.of(Defaulted { tolerance, default: Default.of(value.to_value(:exact)) }))
 }
 
 // A type that can be compared. Its line declares its fields' tolerances, as in

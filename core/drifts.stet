@@ -9,6 +9,9 @@ pub data Drift { steps: List<Step>, baseline: Value, reported: Value, tolerance:
 // Says where the drift is, as in `radios[1].power`.
 pub fn Drift.path(self) -> Text { path_text(@steps) }
 
+// What the field counts as while it's absent, if it declares that.
+pub fn Drift.default(self) -> Value? { @tolerance.default() }
+
 Drift is Shown {
   fn text(self) -> Text {
     "{@path()}: baseline {@baseline}, reported {@reported} ({@tolerance})"

@@ -1,11 +1,23 @@
 // Decides whether one reported value is close enough to its baseline.
 
 import ./floats { f32_epsilon, f64_epsilon }
-import ./values { Tolerance, Value }
+import ./values { Defaulted, Tolerance, Value }
 
-// What it means to match, in the words of SPEC.md. Its arithmetic is exact. For floats it only
-// repeats the code's answer, so it proves nothing about their margins.
+// What it means to match, in the words of SPEC.md and README.md.
 pub spec fn is_match(baseline: Value, reported: Value, tolerance: Tolerance) -> Bool {
+  :defaulted(declared) = tolerance else return is_close(baseline, reported, tolerance)
+  match (baseline, reported, tolerance.default()) {
+    (:absent, :absent, _) => true
+    (:absent, :text(""), _) | (:text(""), :absent, _) => false
+    (:absent, _, some(default)) => is_close(default, reported, declared.tolerance)
+    (_, :absent, some(default)) => is_close(baseline, default, declared.tolerance)
+    else => is_close(baseline, reported, declared.tolerance)
+  }
+}
+
+// Its arithmetic is exact. For floats it only repeats the code's answer, so it proves nothing about
+// their margins.
+spec fn is_close(baseline: Value, reported: Value, tolerance: Tolerance) -> Bool {
   match (baseline, reported, tolerance) {
     (:integer(a), :integer(b), :within(margin)) => a - margin <= b <= a + margin
     (:decimal(a, places), :decimal(b, other_places), :within(margin)) if places == other_places =>
@@ -19,8 +31,27 @@ pub spec fn is_match(baseline: Value, reported: Value, tolerance: Tolerance) -> 
   }
 }
 
-pub fn matches(baseline: Value, reported: Value, tolerance: Tolerance) -> Bool {
+// Pairing calls this for every two lookalikes, so it's inlined to spare them a second call.
+pub inline fn matches(baseline: Value, reported: Value, tolerance: Tolerance) -> Bool {
   claim result == is_match(baseline, reported, tolerance)
+
+  :defaulted(declared) = tolerance else return are_close(baseline, reported, tolerance)
+  matches_with_default(baseline, reported, declared)
+}
+
+fn matches_with_default(baseline: Value, reported: Value, declared: Defaulted) -> Bool {
+  if (baseline is :absent) != (reported is :absent) and declared.as_value() is some(default) {
+    // Absent never matches empty, and SPEC.md makes no exception for a default.
+    if baseline is :text("") or reported is :text("") { return false }
+    if baseline is :absent { return are_close(default, reported, declared.tolerance) }
+    return are_close(baseline, default, declared.tolerance)
+  }
+
+  are_close(baseline, reported, declared.tolerance)
+}
+
+fn are_close(baseline: Value, reported: Value, tolerance: Tolerance) -> Bool {
+  claim result == is_close(baseline, reported, tolerance)
 
   margin: u64 = if tolerance is :within(units) { units } else { 0 }
   match baseline {

@@ -4,17 +4,51 @@
 import error
 import json
 
-// How far a field may stray from its baseline. The cases after the first three also say how to
+// How far a field may stray from its baseline. The cases after the first four also say how to
 // match the field's list. They're only for declaring, and a Part or a Drift has just their
 // `for_values`.
 pub type Tolerance =
   | exact
   | within(u64)
   | spellings(List<Text>)
+  | defaulted(Box<Defaulted>)  // Every Part has a Tolerance, so this case mustn't enlarge it.
   | named_by(List<Text>)
   | any_order
   | any_order_within(u64)
   | any_order_spellings(List<Text>)
+
+// An optional field's tolerance, and what the field counts as while it's absent. The build refuses
+// a default that's none, which stands for a value of any other kind.
+pub data Defaulted { tolerance: Tolerance, default: Default? }
+
+// This isn't a Value, since a Tolerance that held one could no longer be a Map's key.
+pub type Default = integer(i128) | text(Text) | flag(Bool)
+
+pub fn Default.of(take value: Value) -> Default? {
+  match take value {
+    :integer(n) => :integer(n)
+    :text(text) => :text(text)
+    :flag(is_set) => :flag(is_set)
+    else => none
+  }
+}
+
+pub fn Defaulted.as_value(self) -> Value? {
+  match try @default {
+    :integer(n) => :integer(n)
+    :text(text) => :text(text)
+    :flag(is_set) => :flag(is_set)
+  }
+}
+
+pub fn Tolerance.default(self) -> Value? {
+  if self is :defaulted(declared) { declared.as_value() } else { none }
+}
+
+// What two values that are both present are held to.
+pub fn Tolerance.without_default(self) -> Tolerance {
+  if self is :defaulted(declared) { declared.tolerance } else { self }
+}
 
 // What each value in the field is held to, however its list is matched.
 pub fn Tolerance.for_values(self) -> Tolerance {
@@ -22,10 +56,13 @@ pub fn Tolerance.for_values(self) -> Tolerance {
     :exact | :named_by(_) | :any_order => :exact
     :within(margin) | :any_order_within(margin) => :within(margin)
     :spellings(accepted) | :any_order_spellings(accepted) => :spellings(accepted)
+    :defaulted(declared) => :defaulted(declared)
   }
 }
 
-pub fn Tolerance.is_by_position(self) -> Bool { self is :exact | :within(_) | :spellings(_) }
+pub fn Tolerance.is_by_position(self) -> Bool {
+  self is :exact | :within(_) | :spellings(_) | :defaulted(_)
+}
 
 pub type Value =
   | missing  // There's nothing at this place, as past the end of a list.
@@ -61,6 +98,7 @@ Tolerance is Shown {
       :exact => "exact"
       :within(margin) => "±{margin}"
       :spellings(accepted) => spellings_text(accepted)
+      :defaulted(declared) => "{declared.tolerance}; default {@default() else Value.missing}"
       :named_by(fields) => "named by {fields.join(", ")}"
       :any_order => "exact, in any order"
       :any_order_within(margin) => "±{margin}, in any order"
