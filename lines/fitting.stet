@@ -52,10 +52,10 @@ fn check_key<K: Settings>() -> Bool {
 
   // Stet has no key with a Map or a Set.
   :declared(field) = K.find_leeway(edit seen) else return true
-  problem: Text = if field.declared.is_by_position() {
-    "a tolerance, and `{field.name}` declares one"
-  } else {
-    "{matched_list}, and `{field.name}` is one"
+  problem: Text = match field.declared {
+    :defaulted(_) => "a default, and `{field.name}` declares one"
+    :within(_) | :spellings(_) => "a tolerance, and `{field.name}` declares one"
+    else => "{matched_list}, and `{field.name}` is one"
   }
 
   fail Refused { message: "A Map's key can't have {problem}.", at: field.at }
@@ -104,6 +104,7 @@ Leeway is Shown {
       :declared(field) => match field.declared {
         :within(_) => "a margin, on `{field.name}`"
         :spellings(_) => "spellings, on `{field.name}`"
+        :defaulted(_) => "a default, on `{field.name}`"
         else => "{matched_list}, `{field.name}`"
       }
     }

@@ -315,3 +315,29 @@ data Unit { x: List<Item> }
 Unit is Settings { x as :named_by(["label", "code"]) }' \
   'x: [Item { label: none, code: Code { tags: Set.of([1]) } }]' \
   'x: [Item { label: none, code: Code { tags: Set() } }]'
+
+link='data Link { name: Text, mtu: Int? }
+Link is Settings { mtu as tolerance.defaults_to(1500) }
+type Mode = off | mtu(Int?)
+Mode is Settings { mtu as tolerance.defaults_to(1500, :within(8)) }'
+
+# A default can't be anywhere inside an item's name or a Map's key.
+refuses_list ':named_by(["mtu"])' 'List<Link>' \
+  '`x` is named by `mtu`, which has a default, on `mtu`.' "$link"
+
+for holder in 'Link' 'List<(Int, Link?)>' 'Mode'; do
+  refuses_list ':named_by(["held"])' "List<Holder<$holder>>" \
+    '`x` is named by `held`, which has a default, on `mtu`.' "$holders
+$link"
+
+  refuses "$link
+data Unit { loads: Map<$holder, Int> }" 'loads: Map()' \
+    "A Map's key can't have a default, and \`mtu\` declares one."
+done
+
+# It may be beside the name, or in a Map's values.
+accepts "$link
+data Unit { links: List<Link>, slots: Map<Int, Mode> }
+Unit is Settings { links as :named_by([\"name\"]) }" \
+  'links: [Link { name: "a", mtu: 1500 }], slots: Map.of_pairs([(1, Mode.mtu(none))])' \
+  'links: [Link { name: "a", mtu: none }], slots: Map.of_pairs([(1, Mode.mtu(1492))])'

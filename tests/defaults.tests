@@ -136,3 +136,46 @@ test "a case gives its default to each of its parts" {
   expect lines(Fan { speed: :ramp(none, 52) }, Fan { speed: :ramp(51, none) })
     == ["speed.ramp.to: baseline 52, reported absent (±1; default 50)"]
 }
+
+data Port { name: Text, mtu: Int? }
+Port is Settings { mtu as defaults_to(1500) }
+
+data Switch { ports: List<Port> = [], spares: Set<Port> = Set() }
+Switch is Settings { ports as :any_order }
+
+fn port(name: Text, mtu: Int?) -> Port { Port { name, mtu } }
+
+test "a field with a default isn't among an item's exact parts" {
+  baseline = Switch { ports: [port("eth1", 1500), port("eth2", 9000), port("eth3", none)] }
+  expect lines(baseline, Switch { ports: [port("eth2", none), port("eth1", none)] }) == [
+    `ports[{name: "eth2"}].mtu: baseline 9000, reported absent (exact; default 1500)`,
+    `ports[{name: "eth3"}]: baseline {name: "eth3", mtu: absent}, reported missing (exact)`,
+  ]
+}
+
+test "nor among a Set member's" {
+  baseline = Switch { spares: Set.of([port("eth1", 1500), port("eth2", 9000)]) }
+  expect lines(baseline, Switch { spares: Set.of([port("eth2", none), port("eth1", none)]) })
+    == [`spares[{name: "eth2"}].mtu: baseline 9000, reported absent (exact; default 1500)`]
+}
+
+fn mtu_changes(baseline: List<Int?>, reported: List<Int?>) -> List<Text> {
+  (a, b) = (baseline.map(mtu => port("eth", mtu)), reported.map(mtu => port("eth", mtu)))
+  compare(Switch { ports: a }, Switch { ports: b })
+    .map(drift => "{drift.baseline} to {drift.reported}".replace(`name: "eth", `, ""))
+}
+
+test "lookalikes are paired so that an absent field meets its default" {
+  expect mtu_changes([576, 1500], [none, 576]).is_empty()
+  expect mtu_changes([none, 576], [9000, 1500]) == ["576 to 9000"]
+}
+
+test "in a tie, an absent field still differs from its default" {
+  expect mtu_changes([none, 1500], [1500]) == ["\{mtu: absent} to missing"]
+  expect mtu_changes([1500], [none, 1500]) == ["missing to \{mtu: absent}"]
+  expect mtu_changes([1500, none], [none]) == ["\{mtu: 1500} to missing"]
+}
+
+test "and it's lower than any value" {
+  expect mtu_changes([576, none], [9000, 100]) == ["576 to 9000", "absent to 100"]
+}
