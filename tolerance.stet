@@ -3,11 +3,11 @@
 
 pub module
 
-part lines/scalars, lines/shapes, lines/containers, lines/unordered, lines/fitting
+part lines/scalars, lines/shapes, lines/containers, lines/unordered, lines/fitting, lines/defaults
 
 must be proved
 
-import type_parts { Array, Optional, Place, Refused, Slice }
+import type_parts { Array, Optional, Place, Refused, Slice, Unmet }
 import ./core/drifts
 import ./core/pairing
 import ./core/values
@@ -44,7 +44,7 @@ pub fn defaults_to(value: any Settings, take tolerance: Tolerance = :exact) -> T
 
 // A type that can be compared. Its line declares its fields' tolerances, as in
 // `Radio is Settings { power as :within(2) }`, and a field that it doesn't name has to be exact.
-pub trait Settings reads {
+pub trait Settings: Defaultable reads {
   note Tolerance
 
   internal const contents: Contents = :other

@@ -341,3 +341,96 @@ data Unit { links: List<Link>, slots: Map<Int, Mode> }
 Unit is Settings { links as :named_by([\"name\"]) }" \
   'links: [Link { name: "a", mtu: 1500 }], slots: Map.of_pairs([(1, Mode.mtu(none))])' \
   'links: [Link { name: "a", mtu: none }], slots: Map.of_pairs([(1, Mode.mtu(1492))])'
+
+kinds='import addr
+import time
+type Volts = Decimal(0)
+type Dbm = distinct i8
+type Percent = Int where 0 <= it <= 100
+type Load = distinct Percent
+type Width = Int where it % 20 == 0
+type Duplex = Text where it == "half" or it == "full"
+type Loopback = addr.Addr where "{it}".starts_with("127.")
+type Link = up | down
+data Inner { n: Int? }'
+
+# The field `x`, of the type $1, can't be declared as `defaults_to($2)`. The message ends with $3.
+refuses_default() {
+  refuses "$kinds
+data Item { x: $1 }
+Item is Settings { x as tolerance.defaults_to($2) }
+data Unit { items: List<Item> }" 'items: []' "\`x\` $3."
+}
+
+not_optional="has a default, but it isn't optional"
+
+for type in 'Int' 'Percent' 'Box<Int>' 'List<Int?>' '[Int?; 1]' '[Int?]' 'Set<Int?>' \
+  'Map<Int, Int?>' '(Int?, Int?)' 'Inner' 'addr.Addr'
+do
+  refuses_default "$type" '1' "$not_optional"
+done
+
+for case in 'x' 'x(Int)' 'x(Int?, Int)'; do
+  refuses "type Mode = $case | y
+Mode is Settings { x as tolerance.defaults_to(1) }
+data Unit { mode: Mode }" 'mode: :y' "\`x\` $not_optional."
+done
+
+not_single="has a default, but it doesn't hold an integer, a text or a Bool"
+
+for type in 'Int??' 'Box<Int?>?' 'List<Int?>?' '(Int, Int)?' 'Inner?' 'F32?' 'Volts?' 'Moment?'; do
+  refuses_default "$type" '1' "$not_single"
+done
+
+refuses_default 'F64?' '1.5' "$not_single"
+refuses_default 'Duration?' '1s' "$not_single"
+refuses_default 'Link?' '"up"' "$not_single"
+
+for default in '"auto"' '"1"' 'true' '1.0' '[1]'; do
+  refuses_default 'Int?' "$default" "holds an integer, but its default isn't one"
+done
+
+refuses_default 'Dbm?' '"auto"' "holds an integer, but its default isn't one"
+refuses_default 'Bool?' '1' "holds a Bool, but its default isn't one"
+
+for type in 'Text?' 'Str?' 'Char?' 'addr.Addr?'; do
+  refuses_default "$type" '1' "holds a text, but its default isn't one"
+done
+
+# The type $1 can't hold the default $2, which prints as $3 if that's given.
+refuses_value() { refuses_default "$1?" "$2" "can't hold its default, ${3:-$2}"; }
+
+refuses_value 'u8' '256'
+refuses_value 'u16' '65536'
+refuses_value 'u32' '-1'
+refuses_value 'u64' '-1'
+refuses_value 'i8' '128'
+refuses_value 'i16' '-32769'
+refuses_value 'i32' '2147483648'
+refuses_value 'Int' 'u64.max_value()' '18446744073709551615'
+refuses_value 'Dbm' '128'
+refuses_value 'Percent' '101'
+refuses_value 'Box<Load>' '-1'
+refuses_value 'Width' '30'
+refuses_value 'Duplex' '"auto"'
+refuses_value 'Char' '"ab"'
+refuses_value 'Char' '""'
+refuses_value 'time.Date' '"never"'
+refuses_value 'Loopback' '"10.0.0.1"'
+
+# No address would ever match this, since each is compared as it prints.
+refuses_default 'addr.Addr?' '"0::1"' 'has the default "0::1", which has to be written as "::1"'
+
+# The tolerance that goes with a default has to fit too.
+refuses_default 'Text?' '"a", :within(2)' 'has a margin, which is only for numbers'
+refuses_default 'Int?' '1, :spellings(["1"])' 'has spellings, which are only for text'
+refuses_default 'Int?' '1, :any_order' 'is matched in any order, but it reaches no list'
+refuses_default 'Int?' '1, tolerance.defaults_to(2)' 'has two defaults'
+
+accepts "$kinds
+data Unit { a: u8?, b: Width?, c: Duplex?, d: Loopback?, e: Frozen<Load>? }
+Unit is Settings {
+  a as tolerance.defaults_to(255), b as tolerance.defaults_to(40)
+  c as tolerance.defaults_to(\"full\"), d as tolerance.defaults_to(\"127.0.0.1\")
+  e as tolerance.defaults_to(0)
+}" 'a: 255, b: 40, c: "full", d: none, e: none' 'a: none, b: none, c: none, d: none, e: none'
