@@ -2,12 +2,13 @@
 // tries every pairing. The records are drawn by hand from few values, so that ties are common.
 
 import random { Rng }
-import tolerance { Settings, compare }
+import tolerance { Settings, compare, defaults_to }
 
-data Port { name: Int, vlan: Int, power: Int, tags: List<Int>, levels: List<Int> }
+data Port { name: Int, vlan: Int, power: Int, mtu: Int?, tags: List<Int>, levels: List<Int> }
 
 Port is Settings {
   power as :within(1), tags as :any_order, levels as :any_order_within(1)
+  mtu as defaults_to(0, :within(1))
 }
 
 data Unit { ports: List<Port>, pool: List<Port> }
@@ -36,12 +37,25 @@ fn port_item(port: Port, key: Text) -> Item {
   Item {
     key,
     shown: "\{name: {port.name}, vlan: {port.vlan}, power: {port.power}, "
-      + "tags: {port.tags}, levels: {port.levels}}",
-    rank: [[port.name, port.vlan, port.power], port.tags.sorted(), port.levels.sorted()],
+      + "mtu: {mtu_text(port)}, tags: {port.tags}, levels: {port.levels}}",
+    rank: [
+      [port.name, port.vlan, port.power],
+      if port.mtu is some(mtu) { [mtu] } else { [] },
+      port.tags.sorted(),
+      port.levels.sorted(),
+    ],
     own_order: positions(port.tags.size).sorted_by(i => port.tags[i])
       + positions(port.levels.size).sorted_by(i => port.levels[i]),
     port,
   }
+}
+
+fn mtu_text(port: Port) -> Text {
+  if port.mtu is some(mtu) { "{mtu}" } else { "absent" }
+}
+
+fn mtu_item(port: Port) -> Item {
+  Item { ..number_item(port.mtu else 0, 1), shown: mtu_text(port), tolerance: "±1; default 0" }
 }
 
 fn positions(size: Size) -> List<Int> { List.filled_by(size, i => i) }
@@ -50,6 +64,7 @@ fn item_lines(path: Text, a: Item, b: Item) -> List<Text> {
   if a.port is some(x) and b.port is some(y) {
     return item_lines("{path}.vlan", number_item(x.vlan, 0), number_item(y.vlan, 0))
       + item_lines("{path}.power", number_item(x.power, 1), number_item(y.power, 1))
+      + item_lines("{path}.mtu", mtu_item(x), mtu_item(y))
       + number_lines("{path}.tags", x.tags, y.tags, 0)
       + number_lines("{path}.levels", x.levels, y.levels, 1)
   }
@@ -129,26 +144,32 @@ fn named(port: Port) -> Item { port_item(port, "\{name: {port.name}}") }
 
 fn pooled(port: Port) -> Item { port_item(port, "\{name: {port.name}, vlan: {port.vlan}}") }
 
-fn draw_ports(edit rng: Rng, most_numbers: Int) -> List<Port> {
+fn draw_ports(edit rng: Rng, most_numbers: Int, has_mtus: Bool) -> List<Port> {
   List.filled_by(rng.below(5), _ => Port {
     name: rng.below(5) / 4,
     vlan: rng.below(3) / 2,
     power: 8 + rng.below(5),
+    mtu: if has_mtus and rng.below(3) > 0 { rng.below(5) - 2 } else { none },
     tags: List.filled_by(rng.below(most_numbers + 1), _ => rng.below(2)),
     levels: List.filled_by(rng.below(most_numbers + 1), _ => rng.below(6) - 2),
   })
 }
 
-fn draw_unit(edit rng: Rng, most_numbers: Int) -> Unit {
-  Unit { ports: draw_ports(edit rng, most_numbers), pool: draw_ports(edit rng, most_numbers) }
+fn draw_unit(edit rng: Rng, most_numbers: Int, has_mtus: Bool) -> Unit {
+  Unit {
+    ports: draw_ports(edit rng, most_numbers, has_mtus),
+    pool: draw_ports(edit rng, most_numbers, has_mtus),
+  }
 }
 
 fn lines(a: Unit, b: Unit) -> List<Text> { compare(a, b).map(drift => "{drift}") }
 
 test "the report has just the lines that the model finds, in its order" (seed: u64) {
+  has_mtus = each(false, true)
   var rng = random.new(seed)
   for most_numbers in [0, 0, 1, 2, 3] {
-    (a, b) = (draw_unit(edit rng, most_numbers), draw_unit(edit rng, most_numbers))
+    (a, b) =
+      (draw_unit(edit rng, most_numbers, has_mtus), draw_unit(edit rng, most_numbers, has_mtus))
     expect lines(a, b) == model_lines(a, b)
   }
 }
@@ -175,9 +196,11 @@ fn drifts(a: Unit, b: Unit) -> List<(Text, Text, List<u8>)> {
 }
 
 test "reordering the unit's items never changes which drifts are reported" (seed: u64) {
+  has_mtus = each(false, true)
   var rng = random.new(seed)
   for most_numbers in 0..5 {
-    (a, b) = (draw_unit(edit rng, most_numbers), draw_unit(edit rng, most_numbers))
+    (a, b) =
+      (draw_unit(edit rng, most_numbers, has_mtus), draw_unit(edit rng, most_numbers, has_mtus))
     outer = Unit { ports: shuffled(edit rng, b.ports), pool: shuffled(edit rng, b.pool) }
     expect lines(a, outer).sorted() == lines(a, b).sorted()
 

@@ -1,7 +1,7 @@
-// Checks whole reports against a comparison that's written out by hand for two record types. It
+// Checks whole reports against a comparison that's written out by hand for a few record types. It
 // names the types' fields itself, so it also checks that each reported path is one of those.
 
-import tolerance { Settings, compare }
+import tolerance { Settings, compare, defaults_to }
 
 // There are few values, so that generated records are often equal or close.
 type Level = Int where -3 <= it <= 3
@@ -124,6 +124,31 @@ fn board_paths(a: Board, b: Board) -> List<Text> {
 
 test "variants, tuples, arrays, Maps and Sets drift where the model says" (a: Board, b: Board) {
   expect compare(a, b).map(drift => drift.path()) == board_paths(a, b)
+}
+
+data Link { mtu: Level?, power: Level?, mode: Word?, banner: Word?, lldp: Bool? }
+
+Link is Settings {
+  mtu as defaults_to(0), power as defaults_to(1, :within(2)), lldp as defaults_to(false)
+  mode as defaults_to("on", :spellings(["on", "ON", ""])), banner as defaults_to("")
+}
+
+fn is_blank_for_absent(a: Word?, b: Word?) -> Bool { [a, b].has(none) and [a, b].has("") }
+
+fn link_paths(a: Link, b: Link) -> List<Text> {
+  var paths = beyond(0, "mtu", a.mtu else 0, b.mtu else 0)
+  paths += beyond(2, "power", a.power else 1, b.power else 1)
+  if (a.mode == "off") != (b.mode == "off") or is_blank_for_absent(a.mode, b.mode) {
+    paths.push("mode")
+  }
+
+  if a.banner != b.banner { paths.push("banner") }
+  if (a.lldp else false) != (b.lldp else false) { paths.push("lldp") }
+  paths
+}
+
+test "fields with defaults drift where the model says" (a: Link, b: Link) {
+  expect compare(a, b).map(drift => drift.path()) == link_paths(a, b)
 }
 
 type Mode = idle | gain(F32) | nested(List<Mode>)

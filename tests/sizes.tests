@@ -1,7 +1,7 @@
 // Generated values are small, so these check that nothing stops short in a large record.
 
 import random
-import tolerance { Settings, Step, compare }
+import tolerance { Settings, Step, compare, defaults_to }
 
 data Holder<T> { held: T }
 
@@ -127,4 +127,18 @@ test "so are many repeats, and many items that are all within their margin" {
   }
 
   expect paths(baseline, reported) == [`held.pool[{prefix: "net", metric: 1} #70000]`]
+}
+
+data Link { name: Text, mtu: Int? }
+Link is Settings { mtu as defaults_to(1500) }
+
+data Fabric { links: List<Link> }
+Fabric is Settings { links as :any_order }
+
+test "so are 100,000 items that are absent where the baseline has the default" {
+  set_time_limit(120s)
+  links =
+    List.filled_by(100_000, i => Link { name: "eth{i}", mtu: if i == 9 { 576 } else { 1500 } })
+  reported = shuffled(links.map(link => Link { ..link, mtu: none }))
+  expect paths(Fabric { links }, Fabric { links: reported }) == [`held.links[{name: "eth9"}].mtu`]
 }
