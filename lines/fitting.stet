@@ -34,11 +34,11 @@ fn check_cases<V: variant of Settings>() -> Bool {
 }
 
 fn check_fit<T: Settings>(field: Field) {
-  if field.declared is :defaulted(declared) {
-    check_default<T>(field, declared)
-    return check_fit<T>(Field { ..field, declared: declared.tolerance })
-  }
+  if field.declared is :defaulted(declared) { check_default<T>(field, declared) }
+  check_tolerance<T>(Field { ..field, declared: field.declared.without_default() })
+}
 
+fn check_tolerance<T: Settings>(field: Field) {
   if not field.declared.is_by_position() { T.check_list(field) }
 
   tolerance = field.declared.for_values()
