@@ -3,9 +3,9 @@
 // file.
 
 import ./core/drifts { Drift, drifts_between, has_drifted, is_complete, is_real, part_at }
-import ./core/pairing { avoids_lookalikes, inner, is_renumbering }
-import ./core/values { Part, Step, Value, unnumbered }
-import ./tolerance { Settings, compare, snapshot }
+import ./core/pairing { avoids_lookalikes, inner, is_renumbering, is_right_elsewhere }
+import ./core/values { Default, Part, Step, Tolerance, Value, unnumbered }
+import ./tolerance { Settings, compare, defaults_to, snapshot }
 
 spec fn names(report: [Drift], steps: [Step]) -> Bool {
   any drift in report { drift.steps == steps }
@@ -27,6 +27,15 @@ proof fn reports_what_drifted(baseline: Part, reported: Part, steps: List<Step>)
   }
 }
 
+// The part's margin, spellings or exactness, whether or not it has a default too.
+spec fn held_to(part: Part) -> Tolerance {
+  if part.tolerance is :defaulted(declared) { declared.tolerance } else { part.tolerance }
+}
+
+spec fn default_of(part: Part) -> Default? {
+  if part.tolerance is :defaulted(declared) { declared.default } else { none }
+}
+
 pub proof fn a_margin_decides(baseline: Part, reported: Part, steps: List<Step>) {
   spec expected = part_at(baseline, steps)
   spec found = part_at(reported, steps)
@@ -34,7 +43,7 @@ pub proof fn a_margin_decides(baseline: Part, reported: Part, steps: List<Step>)
 
   claim if expected.value is :integer(a)
       and found.value is :integer(b)
-      and expected.tolerance is :within(margin) {
+      and held_to(expected) is :within(margin) {
     if a - b <= margin and b - a <= margin {
       not names(report, steps)
     } else {
@@ -95,7 +104,7 @@ pub proof fn spellings_decide(baseline: Part, reported: Part, steps: List<Step>)
 
   claim if expected.value is :text(a)
       and found.value is :text(b)
-      and expected.tolerance is :spellings(accepted) {
+      and held_to(expected) is :spellings(accepted) {
     if accepted.has(a) and accepted.has(b) {
       not names(report, steps)
     } else {
@@ -109,7 +118,9 @@ pub proof fn exact_allows_no_change(baseline: Part, reported: Part, steps: List<
   spec expected = part_at(baseline, steps)
   spec found = part_at(reported, steps)
 
-  claim if expected.tolerance is :exact
+  claim if held_to(expected) is :exact
+      and (default_of(expected) is none
+        or (expected.value is not :absent and found.value is not :absent))
       and expected.value is not :group(_, _)
       and expected.value is not :float(_)
       and expected.value is not :float32(_)
@@ -146,10 +157,56 @@ pub proof fn an_unchanged_place_is_never_reported(
 }
 
 pub proof fn absent_matches_only_absent(baseline: Part, reported: Part, steps: List<Step>) {
-  claim if (part_at(baseline, steps).value is :absent)
-      != (part_at(reported, steps).value is :absent) {
+  spec expected = part_at(baseline, steps)
+
+  claim if default_of(expected) is none
+      and (expected.value is :absent) != (part_at(reported, steps).value is :absent) {
     flags(drifts_between(baseline, reported), steps)
   }
+}
+
+// What one side has, where the other is absent.
+spec fn against_absent(a: Part, b: Part) -> Value? {
+  if a.value is :absent { b.value } else if b.value is :absent { a.value } else { none }
+}
+
+// This holds whatever is declared. A group is a record, a list or the like, empty or not.
+pub proof fn absent_never_matches_empty(baseline: Part, reported: Part, steps: List<Step>) {
+  spec other = against_absent(part_at(baseline, steps), part_at(reported, steps))
+
+  claim if other is some(:text("") | :group(_, _) | :holds_absent(_)) {
+    flags(drifts_between(baseline, reported), steps)
+  }
+
+  reports_what_drifted(baseline, reported, steps)
+}
+
+spec fn is_near_default(value: Value, default: Default, tolerance: Tolerance) -> Bool {
+  match default {
+    :integer(d) => value is :integer(n)
+      and (n == d or (tolerance is :within(margin) and n - d <= margin and d - n <= margin))
+    :text(d) => value is :text(text)
+      and not text.is_empty()
+      and (text == d or (tolerance is :spellings(list) and list.has(text) and list.has(d)))
+    :flag(d) => value is :flag(is_set) and is_set == d
+  }
+}
+
+pub proof fn a_default_decides(baseline: Part, reported: Part, steps: List<Step>) {
+  spec expected = part_at(baseline, steps)
+  spec report = drifts_between(baseline, reported)
+
+  claim if default_of(expected) is some(default)
+      and against_absent(expected, part_at(reported, steps)) is some(value)
+      and value is not :absent {
+    if is_near_default(value, default, held_to(expected)) {
+      not names(report, steps)
+    } else {
+      flags(report, steps)
+    }
+  }
+
+  reports_what_drifted(baseline, reported, steps)
 }
 
 pub proof fn what_one_side_lacks_is_reported(baseline: Part, reported: Part, steps: List<Step>) {
@@ -264,6 +321,21 @@ pub fn compare_samples(baseline: Sample, reported: Sample) -> List<Drift> {
   compare(baseline, reported)
 }
 
+spec fn drifts_at(baseline: Part, reported: Part, steps: [Step]) -> Bool {
+  has_drifted(part_at(baseline, steps), part_at(reported, steps))
+}
+
+// A sample that cites this only has to show whether one place has drifted.
+proof fn reports_the_place(report: [Drift], baseline: Part, reported: Part, steps: List<Step>) {
+  require is_right_elsewhere(report, baseline, reported)
+  require avoids_lookalikes(baseline, reported, steps)
+  claim if drifts_at(baseline, reported, steps) {
+    flags(report, steps)
+  } else {
+    not names(report, steps)
+  }
+}
+
 pub data TextSample { name: Text, mode: Text }
 TextSample is Settings { mode as :spellings(["on", "ON"]) }
 
@@ -277,6 +349,23 @@ pub fn compare_texts(baseline: TextSample, reported: TextSample) -> List<Drift> 
   } else {
     flags(result, [:field("mode")])
   }
+
+  report = compare(baseline, reported)
+  prove drifts_at(snapshot(baseline), snapshot(reported), [:field("mode")])
+    == not (baseline.mode == reported.mode or are_both_on)
+  proof reports_the_place(report, snapshot(baseline), snapshot(reported), [:field("mode")])
+  proof reports_the_place(report, snapshot(baseline), snapshot(reported), [:field("name")])
+  report
+}
+
+pub data DefaultSample { power: Int? }
+DefaultSample is Settings { power as defaults_to(20, :within(2)) }
+
+pub fn compare_defaults(baseline: DefaultSample, reported: DefaultSample) -> List<Drift> {
+  spec a = baseline.power else 20
+  spec b = reported.power else 20
+
+  claim names(result, [:field("power")]) == (a - b > 2 or b - a > 2)
 
   compare(baseline, reported)
 }
@@ -298,7 +387,18 @@ pub fn compare_lists(baseline: ListSample, reported: ListSample) -> List<Drift> 
     }
   }
 
-  compare(baseline, reported)
+  report = compare(baseline, reported)
+  spec expected = snapshot(baseline)
+  spec found = snapshot(reported)
+  prove every i: Size {
+    if baseline.fans.get(i) is some(a) and reported.fans.get(i) is some(b) {
+      names(report, [:field("fans"), :index(i)]) == (a - b > 100 or b - a > 100)
+    }
+  } by {
+    reports_the_place(report, expected, found, [:field("fans"), :index(i)])
+  }
+
+  report
 }
 
 pub data UnorderedSample { levels: List<Int> }
@@ -387,7 +487,11 @@ pub fn compare_variants(baseline: VariantSample, reported: VariantSample) -> Lis
     if a - b <= 50 and b - a <= 50 { not names(result, to) } else { flags(result, to) }
   }
 
-  compare(baseline, reported)
+  report = compare(baseline, reported)
+  proof reports_the_place(report, snapshot(baseline), snapshot(reported), from)
+  proof reports_the_place(report, snapshot(baseline), snapshot(reported), to)
+  proof reports_the_place(report, snapshot(baseline), snapshot(reported), [:field("speed")])
+  report
 }
 
 pub data Radio { channel: u8, power: Int }
