@@ -178,6 +178,7 @@ pub proof fn absent_never_matches_empty(baseline: Part, reported: Part, steps: L
     flags(drifts_between(baseline, reported), steps)
   }
 
+  // Such a place has always drifted, so it's in the report.
   reports_what_drifted(baseline, reported, steps)
 }
 
