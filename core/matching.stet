@@ -31,7 +31,7 @@ spec fn is_close(baseline: Value, reported: Value, tolerance: Tolerance) -> Bool
   }
 }
 
-// Pairing calls this for every two lookalikes, so it's inlined to spare them a second call.
+// Pairing calls this for every two lookalikes, and is slower unless it and `are_close` are inlined.
 pub inline fn matches(baseline: Value, reported: Value, tolerance: Tolerance) -> Bool {
   claim result == is_match(baseline, reported, tolerance)
 
@@ -50,7 +50,7 @@ fn matches_with_default(baseline: Value, reported: Value, declared: Defaulted) -
   are_close(baseline, reported, declared.tolerance)
 }
 
-fn are_close(baseline: Value, reported: Value, tolerance: Tolerance) -> Bool {
+inline fn are_close(baseline: Value, reported: Value, tolerance: Tolerance) -> Bool {
   claim result == is_close(baseline, reported, tolerance)
 
   margin: u64 = if tolerance is :within(units) { units } else { 0 }
