@@ -434,3 +434,32 @@ Unit is Settings {
   c as tolerance.defaults_to(\"full\"), d as tolerance.defaults_to(\"127.0.0.1\")
   e as tolerance.defaults_to(0)
 }" 'a: 255, b: 40, c: "full", d: none, e: none' 'a: none, b: none, c: none, d: none, e: none'
+
+# Another module has the declarations $1, and a public Port whose one field has the type $2. It makes
+# one from the number `n` as $3. Comparing those that it makes from 1 and 2 has to build.
+build_ports() {
+  cat > src/ports.stet <<END
+import fleet/tolerance { Settings }
+$1
+pub data Port { vlan: $2 }
+pub fn make(n: Int) -> Port { Port { vlan: $3 } }
+END
+  cat > src/main.stet <<'END'
+import fleet/tolerance { compare }
+import ./ports
+fn main() {
+  for drift in compare(ports.make(1), ports.make(2)) { Console.print("{drift}") }
+}
+END
+  stet build src/main.stet --dev -o tmp/app > log 2>&1 || { cat src/ports.stet log; exit 1; }
+}
+
+# The program that was just built has to print $1.
+prints() {
+  report=$(tmp/app)
+  test "$report" = "$1" || { echo "This was reported: $report"; exit 1; }
+}
+
+build_ports 'type Vlan = distinct Int
+pub Vlan is Settings' 'Vlan' 'Vlan(n)'
+prints 'vlan: baseline 1, reported 2 (exact)'
