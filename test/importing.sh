@@ -463,3 +463,42 @@ prints() {
 build_ports 'type Vlan = distinct Int
 pub Vlan is Settings' 'Vlan' 'Vlan(n)'
 prints 'vlan: baseline 1, reported 2 (exact)'
+
+# The line `pub Vlan is Settings` is all that a caller needs, whatever the private type Vlan is and
+# whatever holds it. $1 defines it, $2 makes one from `n`, and the report has the ending $3.
+hides() {
+  while read -r type value path; do
+    build_ports "type Id = distinct Int
+type Vlan = $1
+pub Vlan is Settings
+pub type Tag = distinct Vlan
+pub type Known = Vlan where it != vlan(9)
+pub type Flat<T> = distinct T
+pub Flat<T: Settings> is Settings
+pub data Holder<T> { held: Box<T> }
+pub Holder<T: Settings> is Settings
+fn vlan(n: Int) -> Vlan { $2 }" "$type" "$value"
+    prints "vlan$path$3"
+  done <<'END'
+Vlan vlan(n)
+Vlan? vlan(n)
+List<Vlan> [vlan(n)] [0]
+Box<Vlan> Box<Vlan>.of(vlan(n))
+Frozen<Vlan> Frozen<Vlan>.of(vlan(n))
+Tag Tag(vlan(n))
+Known vlan(n)
+Flat<Vlan> Flat<Vlan>(vlan(n))
+Holder<Vlan> Holder<Vlan>{held:Box<Vlan>.of(vlan(n))} .held
+END
+}
+
+one_to_two=': baseline 1, reported 2 (exact)'
+
+hides 'distinct Int' 'Vlan(n)' "$one_to_two"
+hides 'distinct Int where it > 0' 'Vlan(n)' "$one_to_two"
+hides 'Int where it > 0' 'n' "$one_to_two"
+hides 'Id where it > 0' 'Id(n)' "$one_to_two"
+hides 'Decimal(0)' 'Vlan(n)' "$one_to_two"
+hides 'distinct List<Id>' 'Vlan([Id(n)])' "[0]$one_to_two"
+hides 'distinct Text' 'Vlan("{n}")' ': baseline "1", reported "2" (exact)'
+hides 'tagged(Id) | untagged' ':tagged(Id(n))' ".tagged.0$one_to_two"
