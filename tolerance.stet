@@ -44,7 +44,7 @@ pub fn defaults_to(value: any Settings, take tolerance: Tolerance = :exact) -> T
 
 // A type that can be compared. Its line declares its fields' tolerances, as in
 // `Radio is Settings { power as :within(2) }`, and a field that it doesn't name has to be exact.
-pub trait Settings: Defaultable reads {
+pub trait Settings: Wrapped reads {
   note Tolerance
 
   internal const contents: Contents = :other
@@ -72,6 +72,14 @@ pub trait Settings: Defaultable reads {
   // Stops the build unless the items of `list`, which have this type, can go by the fields `names`.
   internal check_names(list: Field, _names: [Text]) fails Refused uses nothing {
     list.refuse(not_records)
+  }
+
+  // Fails unless this type is an optional that can hold `default`.
+  internal try_default(_default: Default?) fails Misfit uses nothing { fail Misfit.not_optional }
+
+  // Makes a value of the default, so that the type's own range and `where` are what decide.
+  internal from_default(_default: Default?) -> Self fails Misfit uses nothing {
+    fail Misfit.not_single
   }
 }
 

@@ -8,7 +8,7 @@ every Decimal is Settings {
 }
 
 // A refined or distinct type, a Box or a Frozen is compared as what's inside it.
-every wrapper of Settings is Settings {
+every Wrapper + wrapper of Settings is Settings {
   contents = wrapped_contents<Self>()
   fn leads_to_map_or_set(edit seen: Set<Text>) -> Bool { wraps_map_or_set<Self>(edit seen) }
   fn find_leeway(edit seen: Set<Text>) -> Leeway? { leeway_in_wrapper<Self>(edit seen) }
@@ -20,6 +20,12 @@ every wrapper of Settings is Settings {
   fn check_names(list: Field, names: [Text]) {
     for _part<F> in Self { F.check_names(list, names) }
   }
+
+  fn try_default(default: Default?) {
+    for _part<F> in Self { F.try_default(default) }
+  }
+
+  fn from_default(default: Default?) -> Self { Self.around_default(default) }
 
   fn to_value(self, tolerance: Tolerance) -> Value {
     for part in Self { return self[part].to_value(tolerance) }
@@ -36,6 +42,12 @@ every wrapper of Settings is Settings {
 every FromText is Settings {
   contents = :text
   fn to_value(self, _tolerance: Tolerance) -> Value { :text("{self}") }
+
+  fn from_default(default: Default?) -> Self {
+    value = held(Self.read(text_in(default)))
+    if "{value}" != text_in(default) { fail Misfit.prints_as("{value}") }
+    value
+  }
 }
 
 every record of Settings is Settings {
