@@ -435,6 +435,27 @@ Unit is Settings {
   e as tolerance.defaults_to(0)
 }" 'a: 255, b: 40, c: "full", d: none, e: none' 'a: none, b: none, c: none, d: none, e: none'
 
+# The program that was just built has to print $1.
+prints() {
+  report=$(tmp/app)
+  test "$report" = "$1" || { echo "This was reported: $report"; exit 1; }
+}
+
+mtu='type Setting = distinct Int?
+type Mtu = Setting where it != Setting(0)
+data Unit { mtu: Mtu }'
+
+refuses "$mtu
+Unit is Settings { mtu as tolerance.defaults_to(0) }" 'mtu: Setting(none)' \
+  "\`mtu\` can't hold its default, 0."
+
+mtu="$mtu
+Unit is Settings { mtu as tolerance.defaults_to(1500) }"
+
+accepts "$mtu" 'mtu: Setting(none)' 'mtu: Setting(1500)'
+build "$mtu" 'mtu: Setting(none)' 'mtu: Setting(576)'
+prints 'mtu: baseline absent, reported 576 (exact; default 1500)'
+
 # Another module has the declarations $1, and a public Port whose one field has the type $2. It makes
 # one from the number `n` as $3. Comparing those that it makes from 1 and 2 has to build.
 build_ports() {
@@ -452,12 +473,6 @@ fn main() {
 }
 END
   stet build src/main.stet --dev -o tmp/app > log 2>&1 || { cat src/ports.stet log; exit 1; }
-}
-
-# The program that was just built has to print $1.
-prints() {
-  report=$(tmp/app)
-  test "$report" = "$1" || { echo "This was reported: $report"; exit 1; }
 }
 
 build_ports 'type Vlan = distinct Int
