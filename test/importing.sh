@@ -456,6 +456,36 @@ accepts "$mtu" 'mtu: Setting(none)' 'mtu: Setting(1500)'
 build "$mtu" 'mtu: Setting(none)' 'mtu: Setting(576)'
 prints 'mtu: baseline absent, reported 576 (exact; default 1500)'
 
+# A default has to pass each `where` between a field and its value, on either side of the optional.
+# The type Ruled, which $1 defines, can hold the default $2 but not $3, however it's wrapped.
+allows_only() {
+  for type in 'Ruled' 'Box<Ruled>' 'Frozen<Ruled>' 'Outer' 'Lined' 'Loose'; do
+    types="$kinds
+type Setting<T> = distinct T
+type Ruled = $1
+type Outer = distinct Ruled
+type Lined = distinct Box<Ruled>
+Lined is Settings
+type Loose = Outer where it == it"
+
+    for holder in "data Item { x: $type }" "type Item = x($type) | y"; do
+      start="$types
+$holder
+data Unit { items: List<Item> }
+Item is Settings { x as tolerance.defaults_to"
+
+      accepts "$start($2) }" 'items: []' 'items: []'
+      refuses "$start($3) }" 'items: []' "\`x\` can't hold its default, $3."
+    done
+  done
+}
+
+allows_only 'Setting<Int?> where it.value != 0' '1' '0'
+allows_only 'Setting<Box<Bool?>> where it.value.value != false' 'true' 'false'
+allows_only 'Setting<Duplex?> where it.value != "half"' '"full"' '"half"'
+allows_only 'Setting<Duplex?> where it.value != "half"' '"full"' '"auto"'
+allows_only 'Load?' '100' '101'
+
 # Another module has the declarations $1, and a public Port whose one field has the type $2. It makes
 # one from the number `n` as $3. Comparing those that it makes from 1 and 2 has to build.
 build_ports() {
