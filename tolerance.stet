@@ -74,8 +74,8 @@ pub trait Settings: Wrapped reads {
     list.refuse(not_records)
   }
 
-  // Fails unless this type is an optional that can hold `default`.
-  internal try_default(_default: Default?) fails Misfit uses nothing { fail Misfit.not_optional }
+  // True of an optional, and of a wrapper that holds one.
+  internal is_optional() -> Bool uses nothing { false }
 
   // Makes a value of the default, so that the type's own range and `where` are what decide.
   internal from_default(_default: Default?) -> Self fails Misfit uses nothing {

@@ -7,7 +7,12 @@ Optional<T: Settings> is Settings {
   fn leads_to_map_or_set(edit seen: Set<Text>) -> Bool { T.leads_to_map_or_set(edit seen) }
   fn find_leeway(edit seen: Set<Text>) -> Leeway? { T.find_leeway(edit seen) }
   fn check_list(field: Field) { T.check_list(field) }
-  fn try_default(default: Default?) { _ = T.from_default(default) }
+  fn is_optional() -> Bool { true }
+
+  fn from_default(default: Default?) -> Self {
+    if T.is_optional() { fail Misfit.not_single }
+    some(T.from_default(default))
+  }
 
   fn to_value(self, tolerance: Tolerance) -> Value {
     claim (result is :absent) == (self is none)

@@ -2,15 +2,15 @@
 
 part of tolerance
 
-internal type Misfit = not_optional | not_single | not_a(Text) | ruled_out | prints_as(Text)
+internal type Misfit = not_single | not_a(Text) | ruled_out | prints_as(Text)
 
 fn check_default<T: Settings>(field: Field, declared: Defaulted) {
   if declared.tolerance is :defaulted(_) { field.refuse("has two defaults") }
+  if not T.is_optional() { field.refuse("has a default, but it isn't optional") }
 
   default = declared.as_value() else Value.missing
-  T.try_default(declared.default) catch misfit {
+  _ = T.from_default(declared.default) catch misfit {
     field.refuse(match misfit {
-      :not_optional => "has a default, but it isn't optional"
       :not_single => "has a default, but it doesn't hold an integer, a text or a Bool"
       :not_a(kind) => "holds {kind}, but its default isn't one"
       :ruled_out => "can't hold its default, {default}"

@@ -21,8 +21,9 @@ every Wrapper + wrapper of Settings is Settings {
     for _part<F> in Self { F.check_names(list, names) }
   }
 
-  fn try_default(default: Default?) {
-    for _part<F> in Self { F.try_default(default) }
+  fn is_optional() -> Bool {
+    for _part<F> in Self { return F.is_optional() }
+    panic("a wrapper has one part")
   }
 
   fn from_default(default: Default?) -> Self { Self.around_default(default) }
