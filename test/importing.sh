@@ -547,3 +547,20 @@ hides 'Decimal(0)' 'Vlan(n)' "$one_to_two"
 hides 'distinct List<Id>' 'Vlan([Id(n)])' "[0]$one_to_two"
 hides 'distinct Text' 'Vlan("{n}")' ': baseline "1", reported "2" (exact)'
 hides 'tagged(Id) | untagged' ':tagged(Id(n))' ".tagged.0$one_to_two"
+
+section='type Section = distinct Map<Text, Section>
+data Unit { config: Section }
+fn section(entries: [(Text, Section)]) -> Section { Section(Map.of_pairs(entries)) }'
+
+before='config: section([("ntp", section([]))])'
+after='config: section([("ntp", section([("pool", section([]))])), ("dns", section([]))])'
+
+accepts "$section" "$before" "$before"
+accepts "$section" "$after" "$after"
+build "$section" "$before" "$after"
+prints 'config["ntp"]["pool"]: baseline missing, reported {} (exact)
+config["dns"]: baseline missing, reported {} (exact)'
+
+build 'type Nest = distinct List<Nest>
+data Unit { x: Nest }' 'x: Nest([Nest([])])' 'x: Nest([Nest([Nest([])])])' || { cat log; exit 1; }
+prints 'x[0][0]: baseline missing, reported [] (exact)'
