@@ -564,3 +564,48 @@ config["dns"]: baseline missing, reported {} (exact)'
 build 'type Nest = distinct List<Nest>
 data Unit { x: Nest }' 'x: Nest([Nest([])])' 'x: Nest([Nest([Nest([])])])' || { cat log; exit 1; }
 prints 'x[0][0]: baseline missing, reported [] (exact)'
+
+# Tree is a distinct $1, which holds Trees. It's compared as a field of that type is, whatever that
+# declares: either both builds stop with one message, or $2 against $3 gives both the same report.
+is_like_what_it_holds() {
+  for declared in ':exact' ':within(1)' ':spellings(["a", "b"])' ':any_order' \
+    ':any_order_within(1)' ':named_by(["0"])' 'tolerance.defaults_to(1)'
+  do
+    expected=$(outcome "$1" "$declared" "$1" "$2" "$3")
+    found=$(outcome "$1" "$declared" 'Tree' "Tree($2)" "Tree($3)")
+    test -n "$found" && test "$found" = "$expected" ||
+      { echo "$1 as $declared gave: $found"; cat log; exit 1; }
+  done
+}
+
+# Prints the report or the refusal, for a field of the type $3 that's declared as $2.
+outcome() {
+  if build "type Tree = distinct $1
+type Grove = distinct List<Tree>
+data Unit { x: $3 }
+Unit is Settings { x as $2 }" "x: $4" "x: $5"
+  then tmp/app
+  else sed -n 's/.*error: refused: //p' log
+  fi
+}
+
+is_like_what_it_holds 'List<Tree>' '[Tree([])]' '[Tree([Tree([])])]'
+is_like_what_it_holds 'Map<Int, Tree>' 'Map()' 'Map.of_pairs([(1, Tree(Map()))])'
+is_like_what_it_holds 'Box<Tree>?' 'none' 'Box.of(Tree(none))'
+is_like_what_it_holds 'Frozen<List<Tree>>?' 'none' 'Frozen.of(List<Tree>())'
+is_like_what_it_holds 'Map<Int, Grove>' 'Map()' 'Map.of_pairs([(1, Grove([]))])'
+is_like_what_it_holds 'List<(Int, Tree)>' '[(1, Tree([(1, Tree([]))]))]' '[(2, Tree([(3, Tree([]))]))]'
+is_like_what_it_holds '(List<Tree>, Text)' '([Tree(([], "a"))], "a")' '([Tree(([], "c"))], "b")'
+
+# A margin or spellings reach each value in such a tree, and have to fit every one.
+tree='type Tree = distinct List<(Int, Tree)>
+data Unit { x: Tree }
+Unit is Settings { x as :within(1) }'
+
+build "$tree" 'x: Tree([(1, Tree([(1, Tree([]))]))])' 'x: Tree([(2, Tree([(3, Tree([]))]))])'
+prints 'x[0].1[0].0: baseline 1, reported 3 (±1)'
+
+refuses_field ':within(2)' 'Tree' 'Tree([])' 'type Tree = distinct List<Tree>'
+refuses_field ':within(2)' 'Tree' 'Tree([])' 'type Tree = distinct List<(Int, Tree, Text)>'
+refuses_field ':spellings(["1"])' 'Tree' 'Tree([])' 'type Tree = distinct List<(Tree, Int)>'
+refuses_list ':any_order' 'Tree' "$no_list" 'type Tree = distinct Map<Text, Tree>'
