@@ -47,7 +47,10 @@ pub fn defaults_to(value: any Settings, take tolerance: Tolerance = :exact) -> T
 pub trait Settings: Wrapped reads {
   note Tolerance
 
-  internal const contents: Contents = :other
+  // What the values in this type are, or none if it only leads to types in `seen`, which names
+  // those that were searched already. That's needed in each search below, since a type may hold
+  // itself.
+  internal contents(edit _seen: Set<Text>) -> Contents? uses nothing { :other }
 
   // `tolerance` is that of the field that holds the value, which a list passes on to its items.
   internal to_value(self, tolerance: Tolerance) -> Value uses nothing
@@ -56,17 +59,15 @@ pub trait Settings: Wrapped reads {
   // match only if what's left of them is the same.
   internal exact_parts(self) -> Value uses nothing { @to_value(:exact) }
 
-  // True of a Map or a Set, and of an optional or a wrapper that holds one. `seen` names the types
-  // that were searched already, since one may hold itself.
+  // True of a Map or a Set, and of an optional or a wrapper that holds one.
   internal leads_to_map_or_set(edit _seen: Set<Text>) -> Bool uses nothing { false }
 
   // Finds something inside this type that unfits it for a Map's key or an item's name.
   internal find_leeway(edit _seen: Set<Text>) -> Leeway? uses nothing { none }
 
   // Stops the build unless `field`, which has this type and says how to match a list, reaches one.
-  internal check_list(field: Field) fails Refused uses nothing {
-    way = if field.declared is :named_by(_) { "by name" } else { "in any order" }
-    field.refuse("is matched {way}, but it reaches no list")
+  internal check_list(field: Field, edit _seen: Set<Text>) fails Refused uses nothing {
+    field.refuse_no_list()
   }
 
   // Stops the build unless the items of `list`, which have this type, can go by the fields `names`.

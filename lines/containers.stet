@@ -3,10 +3,10 @@
 part of tolerance
 
 Optional<T: Settings> is Settings {
-  contents = T.contents
+  fn contents(edit seen: Set<Text>) -> Contents? { T.contents(edit seen) }
   fn leads_to_map_or_set(edit seen: Set<Text>) -> Bool { T.leads_to_map_or_set(edit seen) }
   fn find_leeway(edit seen: Set<Text>) -> Leeway? { T.find_leeway(edit seen) }
-  fn check_list(field: Field) { T.check_list(field) }
+  fn check_list(field: Field, edit seen: Set<Text>) { T.check_list(field, edit seen) }
   fn is_optional() -> Bool { true }
 
   fn from_default(default: Default?) -> Self {
@@ -36,34 +36,34 @@ fn present(take held: Value) -> Value {
 }
 
 List<T: Settings> is Settings {
-  contents = T.contents
+  fn contents(edit seen: Set<Text>) -> Contents? { T.contents(edit seen) }
   fn find_leeway(edit seen: Set<Text>) -> Leeway? { T.find_leeway(edit seen) }
-  fn check_list(field: Field) { check_items<T>(field) }
+  fn check_list(field: Field, edit _seen: Set<Text>) { check_items<T>(field) }
   fn to_value(self, tolerance: Tolerance) -> Value { list_value(self, tolerance) }
   fn exact_parts(self) -> Value { exact_items(self) }
 }
 
 Slice<T: Settings> is Settings {
-  contents = T.contents
+  fn contents(edit seen: Set<Text>) -> Contents? { T.contents(edit seen) }
   fn find_leeway(edit seen: Set<Text>) -> Leeway? { T.find_leeway(edit seen) }
-  fn check_list(field: Field) { check_items<T>(field) }
+  fn check_list(field: Field, edit _seen: Set<Text>) { check_items<T>(field) }
   fn to_value(self, tolerance: Tolerance) -> Value { list_value(self, tolerance) }
   fn exact_parts(self) -> Value { exact_items(self) }
 }
 
 Array<T: Settings, n> is Settings {
-  contents = T.contents
+  fn contents(edit seen: Set<Text>) -> Contents? { T.contents(edit seen) }
   fn find_leeway(edit seen: Set<Text>) -> Leeway? { T.find_leeway(edit seen) }
-  fn check_list(field: Field) { check_items<T>(field) }
+  fn check_list(field: Field, edit _seen: Set<Text>) { check_items<T>(field) }
   fn to_value(self, tolerance: Tolerance) -> Value { list_value(self, tolerance) }
   fn exact_parts(self) -> Value { exact_items(self) }
 }
 
 Map<K: Settings + Key, V: Settings> is Settings {
-  contents = V.contents
+  fn contents(edit seen: Set<Text>) -> Contents? { V.contents(edit seen) }
   fn leads_to_map_or_set(edit _seen: Set<Text>) -> Bool { true }
   fn find_leeway(edit _seen: Set<Text>) -> Leeway? { :map }
-  fn check_list(field: Field) { V.check_list(field) }
+  fn check_list(field: Field, edit seen: Set<Text>) { V.check_list(field, edit seen) }
   fn to_value(self, tolerance: Tolerance) -> Value {
     _ = is_key_checked<K>
     var parts = Map<Step, Part>(), counts = Map<Text, Int>()

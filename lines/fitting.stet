@@ -13,6 +13,11 @@ internal data Field { name: Text, at: Place, declared: Tolerance }
 
 fn Field.refuse(self, problem: Str) { fail Refused { message: "`{@name}` {problem}.", at: @at } }
 
+fn Field.refuse_no_list(self) {
+  way = if @declared is :named_by(_) { "by name" } else { "in any order" }
+  @refuse("is matched {way}, but it reaches no list")
+}
+
 fn check_fields<R: record of Settings>() -> Bool {
   for part<F> in R {
     check_fit<F>(Field { name: part.name, at: part.place, declared: part.note else :exact })
@@ -39,14 +44,15 @@ fn check_fit<T: Settings>(field: Field) {
 }
 
 fn check_tolerance<T: Settings>(field: Field) {
-  if not field.declared.is_by_position() { T.check_list(field) }
+  var seen = Set<Text>()
+  if not field.declared.is_by_position() { T.check_list(field, edit seen) }
 
   tolerance = field.declared.for_values()
-  if tolerance is :within(_) and T.contents is not :numbers {
+  if tolerance is :within(_) and contents_of<T>() != :numbers {
     field.refuse("has a margin, which is only for numbers")
   }
 
-  if tolerance is :spellings(_) and T.contents is not :text {
+  if tolerance is :spellings(_) and contents_of<T>() != :text {
     field.refuse("has spellings, which are only for text")
   }
 }
@@ -148,18 +154,25 @@ fn leeway_in_cases<V: variant of Settings>(edit seen: Set<Text>) -> Leeway? {
   none
 }
 
-fn wrapped_contents<W: wrapper of Settings>() -> Contents {
-  for _part<F> in W { return F.contents }
+fn contents_of<T: Settings>() -> Contents? {
+  var seen = Set<Text>()
+  T.contents(edit seen)
+}
+
+fn wrapped_contents<W: wrapper of Settings>(edit seen: Set<Text>) -> Contents? {
+  if not seen.add(W.facts.full_name) { return none }
+  for _part<F> in W { return F.contents(edit seen) }
   panic("a wrapper has one part")
 }
 
 // A tuple takes a tolerance if all of its parts do. Any other record's fields have their own.
-fn record_contents<R: record of Settings>() -> Contents {
-  if R.facts.is_tuple {
-    var kinds = Set<Contents>()
-    for _part<F> in R { _ = kinds.add(F.contents) }
-    if kinds.keys() is [only] { return only }
+fn record_contents<R: record of Settings>(edit seen: Set<Text>) -> Contents? {
+  if not R.facts.is_tuple or R.facts.size == 0 { return :other }
+
+  var kinds = Set<Contents>()
+  for _part<F> in R {
+    if F.contents(edit seen) is some(kind) { _ = kinds.add(kind) }
   }
 
-  :other
+  if kinds.size > 1 { :other } else { kinds.keys().first() }
 }

@@ -3,18 +3,19 @@
 part of tolerance
 
 every Decimal is Settings {
-  contents = :numbers
+  fn contents(edit _seen: Set<Text>) -> Contents? { :numbers }
   fn to_value(self, _tolerance: Tolerance) -> Value { :decimal(@units, Self.places) }
 }
 
 // A refined or distinct type, a Box or a Frozen is compared as what's inside it.
 every Wrapper + wrapper of Settings is Settings {
-  contents = wrapped_contents<Self>()
+  fn contents(edit seen: Set<Text>) -> Contents? { wrapped_contents<Self>(edit seen) }
   fn leads_to_map_or_set(edit seen: Set<Text>) -> Bool { wraps_map_or_set<Self>(edit seen) }
   fn find_leeway(edit seen: Set<Text>) -> Leeway? { leeway_in_wrapper<Self>(edit seen) }
 
-  fn check_list(field: Field) {
-    for _part<F> in Self { F.check_list(field) }
+  fn check_list(field: Field, edit seen: Set<Text>) {
+    if not seen.add(Self.facts.full_name) { field.refuse_no_list() }
+    for _part<F> in Self { F.check_list(field, edit seen) }
   }
 
   fn check_names(list: Field, names: [Text]) {
@@ -41,7 +42,7 @@ every Wrapper + wrapper of Settings is Settings {
 
 // An address or a date is one setting, so it's compared as its text, and not as the numbers in it.
 every FromText is Settings {
-  contents = :text
+  fn contents(edit _seen: Set<Text>) -> Contents? { :text }
   fn to_value(self, _tolerance: Tolerance) -> Value { :text("{self}") }
 
   fn from_default(default: Default?) -> Self {
@@ -52,7 +53,7 @@ every FromText is Settings {
 }
 
 every record of Settings is Settings {
-  contents = record_contents<Self>()
+  fn contents(edit seen: Set<Text>) -> Contents? { record_contents<Self>(edit seen) }
   fn find_leeway(edit seen: Set<Text>) -> Leeway? { leeway_in_fields<Self>(edit seen) }
   fn check_names(list: Field, names: [Text]) { check_name_fields<Self>(list, names) }
   fn to_value(self, tolerance: Tolerance) -> Value { record_value(self, tolerance) }
