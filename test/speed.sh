@@ -30,3 +30,24 @@ reports levels-off 10000 "$(
 
 reports power-changes 100 'radios[{}].power: baseline 0, reported 5 (±2)'
 reports radios-same 40000 ''
+
+# Other lists of those kinds. Each sum is of the report that came of comparing every lookalike with
+# all of the other side's, at 2695666. So it also holds the pairing to that, ties included.
+while read -r name size sum; do
+  run "$name" "$size"
+  test "$(cksum < "$work/report")" = "$sum" || { echo "$name $size gave another report"; exit 1; }
+done <<'END'
+floats-off 10000 480996083 89633
+levels-apart 10000 2610445105 47
+levels-noisy 10000 1007415545 28121
+links-edited 10000 1478778871 53916
+links-unrelated 10000 987152432 350646
+long-radios-off 10000 1837641339 591299
+mixers-edited 100 4091436352 70
+mixers-unrelated 1000 2174741268 65
+radios-off 100 2695988638 1468295
+rules-all-gain 10000 203900981 938891
+rules-edited 10000 540340155 118117
+rules-unrelated 10000 471615089 8578741
+words-changed 10000 1755818463 523518
+END
