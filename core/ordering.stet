@@ -24,6 +24,12 @@ fn sort_key(value: Value) -> List<u8> {
   key
 }
 
+// Adds the same bytes for a value that isn't a group. They're equal just if it's unchanged.
+pub fn add_single(value: Value, edit key: List<u8>) {
+  var own_orders = List<u8>()
+  add_value(value, edit key, edit own_orders)
+}
+
 fn add_value(value: Value, edit key: List<u8>, edit own_orders: List<u8>) {
   // Two values in one place have one type, so all that are present can share a first byte.
   key.push(if value is :missing | :absent { 0 } else if value is :holds_absent(_) { 1 } else { 2 })

@@ -4,6 +4,8 @@
 // they came in makes no difference.
 
 import ./assignment { Costs }
+import ./catalog { Catalog }
+import ./distances
 import ./drifts { Drift, covers, drifts_between, has_drifted, is_complete, is_real, part_at }
 import ./matching { matches }
 import ./ordering
@@ -366,82 +368,32 @@ fn in_order(parts: [read Part], positions: [Int]) -> List<read Part> {
 // For each of `few`, the position of its pair in `many`. Both are sorted from low to high.
 fn partners(few: [read Part], many: [read Part]) -> List<Size> {
   // Sorting is often enough, and then there's no need to compare each entry with all the others.
-  opposite = distances_in_order(few, many)
-  is_report_empty = few.size == many.size and opposite.all(distance => distance.drifts == 0)
-  if is_report_empty or not opposite.any(distance => distance.is_changed) {
-    return List<Size>.filled_by(few.size, position => position)
+  in_order = List<Size>.filled_by(few.size, position => position)
+  is_plainly_enough = if few.size == many.size {
+    not in_order.any(i => has_any_drift(few[i], many[i]))
+  } else {
+    in_order.all(i => few[i].value == many[i].value)
   }
 
-  assignment.lowest_of_cheapest(costs_between(few, many, opposite))
-}
+  if is_plainly_enough { return in_order }
 
-// How two parts differ, once the lookalikes inside them are paired.
-data Distance { drifts: Int = 0, is_changed: Bool = false }
+  // It may still be, once the lookalikes inside them are paired.
+  var catalog = Catalog.new()
+  (rows, columns) = (few.map(part => catalog.add(part)), many.map(part => catalog.add(part)))
+  is_report_empty =
+    few.size == many.size and in_order.all(i => distances.drifts(catalog, rows[i], columns[i]) == 0)
+  if is_report_empty or rows == columns[..few.size] { return in_order }
 
-fn Distance.add(edit self, other: Distance) {
-  @drifts += other.drifts
-  @is_changed = @is_changed or other.is_changed
-}
-
-// This only counts, and visits each pair of places once. Calling `paired` here would double the
-// work at each level, since `pair_up` goes on to pair the entries that were chosen.
-fn distance_between(baseline: Part, reported: Part) -> Distance {
-  if baseline.value is :group(a, expected) and reported.value is :group(b, found) and a == b {
-    // allow(may-not-terminate): each call that leads back here goes a level down both trees.
-    if a.is_unordered() { return distance_by_key(expected, found) }
-
-    // Two records, cases or lists of one type have their parts in the same order.
-    var total = unpaired((expected.size - found.size).abs())
-    for i in 0..min(expected.size, found.size) {
-      total.add(distance_between(expected.value_at(i), found.value_at(i)))
-    }
-
-    return total
-  }
-
-  if matches(baseline.value, reported.value, :exact) { return Distance {} }
-  is_within =
-    baseline.tolerance is not :exact and matches(baseline.value, reported.value, baseline.tolerance)
-  Distance { drifts: if is_within { 0 } else { 1 }, is_changed: true }
-}
-
-fn unpaired(count: Int) -> Distance { Distance { drifts: count, is_changed: count > 0 } }
-
-fn distance_by_key(expected: Map<Step, Part>, found: Map<Step, Part>) -> Distance {
-  var total = Distance {}, pair_count = 0, keys = Set<Text>()
-  add_repeated_keys(expected, edit keys)
-  add_repeated_keys(found, edit keys)
-  for key in keys {
-    alike = lookalikes(key, expected, found)
-    total.add(least_distance(alike.expected, alike.found))
-    pair_count += min(alike.expected.size, alike.found.size)
-  }
-
-  for step, part in found {
-    is_lookalike =
-      not keys.is_empty() and step is :key(key) and keys.has(key[..unnumbered(key).size])
-    if not is_lookalike and expected.get(step) is some(other) {
-      total.add(distance_between(other, part))
-      pair_count += 1
+  var cells = List<u32>()
+  for row in rows {
+    for column in columns {
+      cells.push(
+        u32(distances.drifts(catalog, row, column) * drift_cost(few.size) + Int(row != column))
+      )
     }
   }
 
-  total.add(unpaired(expected.size + found.size - 2 * pair_count))
-  total
-}
-
-// The total over the best pairs. Ways that tie have the same total, so nothing needs sorting.
-fn least_distance(a: [read Part], b: [read Part]) -> Distance {
-  (few, many) = if a.size <= b.size { (a, b) } else { (b, a) }
-  opposite = distances_in_order(few, many)
-  if not opposite.any(distance => distance.is_changed) { return Distance {} }
-
-  total = assignment.least_total(costs_between(few, many, opposite))
-  Distance { drifts: total / drift_cost(few.size), is_changed: total > 0 }
-}
-
-fn distances_in_order(few: [read Part], many: [read Part]) -> List<Distance> {
-  List.filled_by(few.size, i => distance_between(few[i], many[i]))
+  assignment.lowest_of_cheapest(Costs { rows: few.size, columns: many.size, cells })
 }
 
 // One drift outweighs a change in every pair, so changes only settle ties.
@@ -449,17 +401,4 @@ fn drift_cost(pair_count: Size) -> Int {
   claim result > pair_count  // No test has every size.
 
   pair_count + 1
-}
-
-// `opposite` has the distances in order, which would double the work at each level if found again.
-fn costs_between(few: [read Part], many: [read Part], opposite: [Distance]) -> Costs {
-  var cells = List<u32>()
-  for row, part in few {
-    for column, other in many {
-      distance = if row == column { opposite[row] } else { distance_between(part, other) }
-      cells.push(u32(distance.drifts * drift_cost(few.size) + Int(distance.is_changed)))
-    }
-  }
-
-  Costs { rows: few.size, columns: many.size, cells }
 }

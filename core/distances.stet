@@ -1,0 +1,80 @@
+// Counts the drifts between two values in a catalog, once the lookalikes inside them are paired.
+// It visits each pair of places once, as anything more would double the work at each level.
+
+import ./assignment { Costs }
+import ./catalog { Bag, Catalog, Group, Id, Item }
+import ./matching { matches }
+
+pub fn drifts(catalog: Catalog, a: Id, b: Id) -> Int {
+  if a == b { return 0 }
+
+  // allow(may-not-terminate): each call that leads back here goes a level down one of the values.
+  match (catalog.nodes[a], catalog.nodes[b]) {
+    (:single(x), :single(y)) => Int(not matches(x.value, y.value, x.tolerance))
+    (:group(x), :group(y)) if x.shape == y.shape => group_drifts(catalog, x, y)
+    (:bag(x), :bag(y)) => bag_drifts(catalog, x, y)
+    (:bag(x), _) => drifts_from_nearest(catalog, x, b)
+    (_, :bag(y)) => drifts_from_nearest(catalog, y, a)
+    else => 1
+  }
+}
+
+// Each entry is a drift, unless the other side has its place.
+fn group_drifts(catalog: Catalog, a: Group, b: Group) -> Int {
+  var total = a.size + b.size, next = 0
+  for x in a.slots {
+    while next < b.slots.size and b.slots[next].place < x.place { next += 1 }
+    if b.slots.get(next) is some(y) and y.place == x.place {
+      total += drifts(catalog, x.id, y.id) - x.size - y.size
+    }
+  }
+
+  total
+}
+
+fn drifts_from_nearest(catalog: Catalog, bag: Bag, id: Id) -> Int {
+  var least = Int.max_value()
+  for item in bag.items { least = min(least, drifts(catalog, item.id, id)) }
+  least + bag.size - 1
+}
+
+fn bag_drifts(catalog: Catalog, a: Bag, b: Bag) -> Int {
+  (few, many) = if a.size <= b.size { (a, b) } else { (b, a) }
+  if few.is_ranked and many.is_ranked {
+    return many.size - most_matches(catalog, few.items, many.items)
+  }
+
+  var cells = List<u32>()
+  for row in few.items {
+    costs = many.items.flat_map(
+      column => List.filled(column.count, u32(drifts(catalog, row.id, column.id)))
+    )
+    for _ in 0..row.count { cells.extend(costs) }
+  }
+
+  many.size - few.size + assignment.least_total(Costs { rows: few.size, columns: many.size, cells })
+}
+
+// If the lowest items of two ranked bags match, nothing is lost by pairing them. If they don't, the
+// lower one matches nothing that's left.
+fn most_matches(catalog: Catalog, a: [Item], b: [Item]) -> Int {
+  var total = 0, next = 0, taken = 0
+  for x in a {
+    var left = x.count
+    while left > 0 and b.get(next) is some(y) {
+      if drifts(catalog, x.id, y.id) == 0 {
+        count = min(left, y.count - taken)
+        total += count
+        left -= count
+        taken += count
+        if taken < y.count { continue }
+      } else if catalog.is_lower(x.id, y.id) {
+        break
+      }
+
+      (next, taken) = (next + 1, 0)
+    }
+  }
+
+  total
+}
