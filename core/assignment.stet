@@ -1,206 +1,190 @@
-// Gives each row of a table of costs a column of its own, for the least total cost.
+// Gives each row a column of its own, for the fewest drifts and then the fewest changes. Equal rows
+// are taken together, and so are equal columns. Each row starts with its equal, and is only
+// compared with the other columns if it may have to move.
 //
-// `graph.min_cost_assignment` finds one cheapest way, and doesn't say which. Settling ties by a
-// rule takes the prices that a search works out as it goes, and that function doesn't return them.
+// `graph.min_cost_assignment` needs every cost, and doesn't say which cheapest way it finds.
+// Settling ties by a rule takes the prices that a search works out, and it doesn't return them.
 
-import bitset { BitSet }
-import random
+import ./seating { Choices, Seating }
 
-// `cells` has one row after another.
-pub data Costs { rows: Size, columns: Size, cells: List<u32> }
-  where rows <= columns, cells.size == rows * columns
-
-fn Costs.row(self, row: Size) -> [u32] { @cells[row * @columns..(row + 1) * @columns] }
-
-pub fn least_total(costs: Costs) -> Int {
-  var total = 0
-  for row, column in solve(costs).columns { total += costs.row(row)[column] }
-  total
+// How many there are of each different row and column. There are no more rows in all than columns.
+pub data Sides {
+  rows: List<Size>,
+  columns: List<Size>,
+  twins: List<Size?>,  // For each row, the column that's equal to it. Any other is a change.
 }
 
-// For each row, its column. Of the ways that cost the least, this one gives the first row the
-// lowest column that any does, then does the same for the second row, and so on.
-pub fn lowest_of_cheapest(costs: Costs) -> List<Size> {
-  solution = solve(costs)
-  var ties = Ties {
-    choices: List.filled_by(costs.rows + 1, row => solution.choices(costs, row)),
-    columns: solution.columns,
-    holders: solution.holders,
-    unsettled: BitSet().complement(costs.columns),
+// `drifts_of` gives the drifts between a row and each column. It's called at most once for a row.
+pub fn fewest_drifts(sides: Sides, drifts_of: fn(Size) -> List<u32>) -> Int {
+  solution = solve(sides, drifts_of)
+  var total = 0
+  for row, price in solution.row_prices { total += price * sides.rows[row] }
+  for column, price in solution.column_prices { total += price * sides.columns[column] }
+  total / solution.drift_cost
+}
+
+// For each row, its column, with equal ones counted one by one. Of the best ways, this one gives
+// the first row the lowest column that any does, then does the same for the second row, and so on.
+pub fn lowest_of_best(sides: Sides, drifts_of: fn(Size) -> List<u32>) -> List<Size> {
+  solution = solve(sides, drifts_of)
+  choices = solution.choices(sides)
+  var next = List<Size>(), total = 0
+  for count in sides.columns {
+    next.push(total)
+    total += count
   }
 
-  for row in 0..costs.rows { ties.settle(row) }
-  ties.columns
+  solution.seating.settle(choices).map(column => replace(edit next[column], next[column] + 1))
 }
 
 // A cheapest way, with prices that show it. No cost is less than its row's price plus its column's,
 // and a column's price is at most 0. So a way is among the cheapest just if each of its costs
-// equals that sum, and each column that it leaves free has a price of 0.
+// equals that sum, and each column that it leaves room in has a price of 0.
 data Solution {
-  columns: List<Size>,  // For each row, its column.
-  holders: List<Size>,  // For each column, its row, or the number of rows if it's free.
+  seating: Seating,
+  drift_cost: Int,
+  costs: List<Costs?>,  // For each row, these are known once its price is above 0.
   row_prices: List<Int>,
   column_prices: List<Int>,
 }
 
-fn solve(costs: Costs) -> Solution {
+// One drift outweighs a change in every pair, so changes only settle ties.
+fn drift_cost(pair_count: Size) -> Int {
+  claim result > pair_count  // No test has every size.
+
+  pair_count + 1
+}
+
+// What a row costs in any column but its twin. Most columns usually cost the most, and aren't
+// listed.
+data Costs { tiers: List<Tier>, most: Int }
+data Tier { cost: Int, columns: List<u32> }
+
+fn costs_of(drifts: [u32], drift_cost: Int) -> Costs {
+  var most: u32 = 0, cheaper = List<u32>()
+  for count in drifts { most = max(most, count) }
+  for column, count in drifts {
+    if count < most { cheaper.push(u32(column)) }
+  }
+
+  cheaper.sort_by_int(column => drifts[column])
+  tiers = cheaper
+    .chunks_by(column => drifts[column])
+    .map(columns => Tier { cost: drifts[columns[0]] * drift_cost + 1, columns })
+  Costs { tiers, most: most * drift_cost + 1 }
+}
+
+fn solve(sides: Sides, drifts_of: fn(Size) -> List<u32>) -> Solution {
   var solution = Solution {
-    columns: List.filled(costs.rows, 0),
-    holders: List.filled(costs.columns, costs.rows),
-    row_prices: List.filled(costs.rows, 0),
-    column_prices: List.filled(costs.columns, 0),
+    seating: Seating.new(sides.rows, sides.columns),
+    drift_cost: drift_cost(sides.rows.sum()),
+    costs: List.filled(sides.rows.size, none),
+    row_prices: List.filled(sides.rows.size, 0),
+    column_prices: List.filled(sides.columns.size, 0),
   }
 
-  // Any order gives the least total. In a sorted table, though, each row tends to disturb all those
-  // before it, which took 25 times as long for 2,000 rows.
-  var rows = List<Size>.filled_by(costs.rows, row => row), rng = random.new(0)
-  rng.shuffle(edit rows)
-  for row in rows { solution.add_row(costs, row) }
-  solution
+  for row, twin in sides.twins {
+    if twin is some(column) { solution.seating.seat(row, column) }
+  }
+
+  loop {
+    waiting = solution.seating.waiting_rows()
+    if waiting.is_empty() { return solution }
+
+    solution.reprice(sides, waiting, drifts_of)
+    solution.seating.seat_all(solution.choices(sides))
+  }
 }
 
-// The state of Dijkstra's search for the cheapest chain of moves that ends in a free column.
+// The state of Dijkstra's search for the cheapest chain of moves that seats a row that's waiting.
 data Chains {
-  offers: List<Int>,   // For each column, its price plus the least that a known chain to it adds.
-  movers: List<Size>,  // For each column, the row that would move into it.
-  extra: Int = 0,
-  reached: List<Size> = [],  // The columns that have a chain which adds no more than `extra`.
-  end: Size? = none,         // A free one of those.
+  rows: List<Int>,  // For each row and column, the least that a known chain to it adds.
+  columns: List<Int>,
+  least: Int = far,  // The same for a column that has room.
+  queue: Heap<(Int, Size)> = Heap(),
 }
 
-// Seats one more row, by the cheapest chain of moves, and sets the prices to show it.
-fn Solution.add_row(edit self, costs: Costs, new_row: Size) {
-  chains = @find_chain(costs, new_row)
-  @row_prices[new_row] += chains.extra
-  for column in chains.reached {
-    rise = chains.extra - (chains.offers[column] - @column_prices[column])
-    @column_prices[column] -= rise
-    if @holders[column] < costs.rows { @row_prices[@holders[column]] += rise }
-  }
+const far = Int.max_value()
 
-  var column = chains.end else panic("there are enough columns")
-  for _ in chains.reached {
-    mover = chains.movers[column]
-    @holders[column] = mover
-    column = replace(edit @columns[mover], column)
-    if mover == new_row { break }
-  }
-}
-
-fn Solution.find_chain(self, costs: Costs, new_row: Size) -> Chains {
-  var row = new_row
+// Changes the prices just enough that one more row can be seated among its choices.
+fn Solution.reprice(edit self, sides: Sides, waiting: [Size], drifts_of: fn(Size) -> List<u32>) {
   var chains = Chains {
-    offers: List.filled(costs.columns, Int.max_value()),
-    movers: List.filled(costs.columns, new_row),
+    rows: List.filled(sides.rows.size, far),
+    columns: List.filled(sides.columns.size, far),
   }
 
-  for turn in 0..costs.columns {
-    @follow(row, costs.row(row), edit chains)
-    if turn == chains.reached.size { @reach_further(edit chains) }
-    if chains.end is not none { break }
-    row = @holders[chains.reached[turn]]
-  }
-
-  chains
-}
-
-// Tries moving `row`, whose costs are `cells`, to each column.
-fn Solution.follow(self, row: Size, cells: [u32], edit chains: Chains) {
-  start = chains.extra - @row_prices[row]
-  for column, cell in cells {
-    if start + cell < chains.offers[column] {
-      chains.offers[column] = start + cell
-      chains.movers[column] = row
-      @reach_if_near(column, edit chains)
+  for row in waiting { @follow(row, 0, sides, drifts_of, edit chains) }
+  while chains.queue.pop((a, b) => a.0 < b.0) is some((added, column)) and added < chains.least {
+    for i in 0..@seating.holders[column].size {
+      @follow(@seating.holders[column].key_at(i), added, sides, drifts_of, edit chains)
     }
   }
+
+  for row, added in chains.rows { @row_prices[row] += max(chains.least - added, 0) }
+  for column, added in chains.columns { @column_prices[column] -= max(chains.least - added, 0) }
 }
 
-// Raises `extra` just enough to reach another column.
-fn Solution.reach_further(self, edit chains: Chains) {
-  var least = Int.max_value()
+// Tries moving a row, which a chain reaches by adding `added`, to each column.
+fn Solution.follow(
+  edit self,
+  row: Size,
+  added: Int,
+  sides: Sides,
+  drifts_of: fn(Size) -> List<u32>,
+  edit chains: Chains,
+) {
+  if chains.rows[row] != far { return }
+  chains.rows[row] = added
+
+  if @costs[row] is none { @costs[row] = costs_of(drifts_of(row), @drift_cost) }
+  costs = @costs[row] else panic("it was just set")
+  start = added - @row_prices[row]
+
+  // Some column has room, and it has no price and costs no more than this.
+  chains.least = min(chains.least, start + costs.most)
+  if sides.twins[row] is some(twin) { @offer(twin, start, edit chains) }
+  for tier in costs.tiers {
+    if start + tier.cost >= chains.least { break }
+    for column in tier.columns { @offer(column, start + tier.cost, edit chains) }
+  }
+}
+
+inline fn Solution.offer(self, column: Size, amount: Int, edit chains: Chains) {
+  added = amount - @column_prices[column]
+  if added >= chains.columns[column] { return }
+
+  chains.columns[column] = added
+  if @seating.has_room(column) {
+    chains.least = min(chains.least, added)
+  } else {
+    chains.queue.push((added, column), (a, b) => a.0 < b.0)
+  }
+}
+
+// The columns that the prices allow each row, and then those that they allow to be left free.
+fn Solution.choices(self, sides: Sides) -> List<Choices> {
+  var all = List<Choices>()
+  for row, price in @row_prices {
+    var allowed = Choices.new()
+    if sides.twins[row] is some(twin) and price + @column_prices[twin] == 0 { allowed.add(twin) }
+    if @costs[row] is some(costs) {
+      allowed.takes_any = price == costs.most
+      for tier in costs.tiers {
+        if tier.cost > price { break }
+        for column in tier.columns {
+          if price + @column_prices[column] == tier.cost { allowed.add(column) }
+        }
+      }
+    }
+
+    all.push(allowed)
+  }
+
+  var free = Choices.new()
   for column, price in @column_prices {
-    added = chains.offers[column] - price
-    if added > chains.extra { least = min(least, added) }
+    if price == 0 { free.add(column) }
   }
 
-  chains.extra = least
-  for column in 0..@holders.size { @reach_if_near(column, edit chains) }
-}
-
-fn Solution.reach_if_near(self, column: Size, edit chains: Chains) {
-  if chains.offers[column] - @column_prices[column] == chains.extra {
-    chains.reached.push(column)
-    if @holders[column] == @columns.size { chains.end = column }
-  }
-}
-
-// The columns that the prices allow a row. For the row after the last, those that may be left free.
-fn Solution.choices(self, costs: Costs, row: Size) -> BitSet {
-  var allowed = BitSet()
-  for column, price in @column_prices {
-    is_allowed = if row < costs.rows {
-      costs.row(row)[column] == @row_prices[row] + price
-    } else {
-      price == 0
-    }
-
-    if is_allowed { allowed.add(column) }
-  }
-
-  allowed
-}
-
-// Moves rows among their `choices`, which never changes the total.
-data Ties {
-  choices: List<BitSet>,
-  columns: List<Size>,
-  holders: List<Size>,
-  unsettled: BitSet,  // The columns whose holders may still move.
-}
-
-// What's left to try, in looking for a chain of moves that ends in the column `vacant`.
-data Search { vacant: Size, untried: BitSet, asked: BitSet = BitSet() }
-
-// Moves a row to the lowest column that the later rows can make room in, and keeps it there.
-fn Ties.settle(edit self, row: Size) {
-  var search = Search { vacant: @columns[row], untried: @unsettled }
-  var wanted = copy @choices[row]
-  wanted.retain_all(@unsettled)
-  for column in wanted.iter() {
-    if column == search.vacant or (search.untried.remove(column) and @vacate(column, edit search)) {
-      @seat(row, column)
-      break
-    }
-  }
-
-  @unsettled.remove(@columns[row])
-}
-
-// Moves a column's holder to another of its choices, if there's a way. If not, nothing moves.
-fn Ties.vacate(edit self, column: Size, edit search: Search) -> Bool {
-  holder = @holders[column]
-  if not search.asked.add(holder) { return false }  // All of the free columns have one holder.
-  if @choices[holder].has(search.vacant) {
-    @seat(holder, search.vacant)
-    return true
-  }
-
-  var others = copy @choices[holder]
-  others.retain_all(search.untried)
-  search.untried.remove_all(others)
-  for other in others.iter() {
-    // allow(may-not-terminate): each call asks a holder that wasn't asked before.
-    if @vacate(other, edit search) {
-      @seat(holder, other)
-      return true
-    }
-  }
-
-  false
-}
-
-fn Ties.seat(edit self, row: Size, column: Size) {
-  @holders[column] = row
-  if row < @columns.size { @columns[row] = column }
+  all.push(free)
+  all
 }

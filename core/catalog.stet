@@ -25,6 +25,11 @@ pub data Slot { place: Place, id: Id, size: Size }
 pub data Bag { size: Size, items: List<Item>, is_ranked: Bool }
 pub data Item { id: Id, count: Size }
 
+// Counts each of `ids`, in which equal ones are together.
+pub fn items_of(ids: [Id]) -> List<Item> {
+  ids.chunks_by(id => id).map(same => Item { id: same[0], count: same.size })
+}
+
 pub type Catalog {
   pub readonly nodes: List<Node> = [],
   keys: Set<List<u8>> = Set(),  // What tells each node from the others.
@@ -82,8 +87,7 @@ fn Catalog.with_bags(edit self, entries: [Slot]) -> List<Slot> {
 }
 
 fn Catalog.add_bag(edit self, alike: [Slot]) -> Id {
-  var items =
-    alike.chunks_by(entry => entry.id).map(same => Item { id: same[0].id, count: same.size })
+  var items = items_of(alike.map(entry => entry.id))
   @start_key(alike[0].place, 3)
   for item in items {
     @scratch.put_be32(u32(item.id))

@@ -1,8 +1,8 @@
 // Counts the drifts between two values in a catalog, once the lookalikes inside them are paired.
 // It visits each pair of places once, as anything more would double the work at each level.
 
-import ./assignment { Costs }
-import ./catalog { Bag, Catalog, Group, Id, Item }
+import ./assignment { Sides }
+import ./catalog { Bag, Catalog, Group, Id, Item, items_of }
 import ./matching { matches }
 
 pub fn drifts(catalog: Catalog, a: Id, b: Id) -> Int {
@@ -44,15 +44,12 @@ fn bag_drifts(catalog: Catalog, a: Bag, b: Bag) -> Int {
     return many.size - most_matches(catalog, few.items, many.items)
   }
 
-  var cells = List<u32>()
-  for row in few.items {
-    costs = many.items.flat_map(
-      column => List.filled(column.count, u32(drifts(catalog, row.id, column.id)))
+  many.size
+    - few.size
+    + assignment.fewest_drifts(
+      sides_of(few.items, many.items),
+      row => drifts_from(catalog, few.items[row].id, many.items),
     )
-    for _ in 0..row.count { cells.extend(costs) }
-  }
-
-  many.size - few.size + assignment.least_total(Costs { rows: few.size, columns: many.size, cells })
 }
 
 // If the lowest items of two ranked bags match, nothing is lost by pairing them. If they don't, the
@@ -77,4 +74,26 @@ fn most_matches(catalog: Catalog, a: [Item], b: [Item]) -> Int {
   }
 
   total
+}
+
+// For each of `few`, the position of its pair in `many`. Both are sorted from low to high.
+pub fn best_partners(catalog: Catalog, few: [Id], many: [Id]) -> List<Size> {
+  (rows, columns) = (items_of(few), items_of(many))
+  assignment.lowest_of_best(
+    sides_of(rows, columns),
+    row => drifts_from(catalog, rows[row].id, columns),
+  )
+}
+
+fn sides_of(rows: [Item], columns: [Item]) -> Sides {
+  ids = Set.of(columns.map(column => column.id))
+  Sides {
+    rows: rows.map(row => row.count),
+    columns: columns.map(column => column.count),
+    twins: rows.map(row => ids.position(row.id)),
+  }
+}
+
+fn drifts_from(catalog: Catalog, id: Id, items: [Item]) -> List<u32> {
+  items.map(item => u32(drifts(catalog, id, item.id)))
 }

@@ -3,7 +3,6 @@
 // baseline's entry that it's most like. Ties are settled by the entries' values, so the order that
 // they came in makes no difference.
 
-import ./assignment { Costs }
 import ./catalog { Catalog }
 import ./distances
 import ./drifts { Drift, covers, drifts_between, has_drifted, is_complete, is_real, part_at }
@@ -384,21 +383,5 @@ fn partners(few: [read Part], many: [read Part]) -> List<Size> {
     few.size == many.size and in_order.all(i => distances.drifts(catalog, rows[i], columns[i]) == 0)
   if is_report_empty or rows == columns[..few.size] { return in_order }
 
-  var cells = List<u32>()
-  for row in rows {
-    for column in columns {
-      cells.push(
-        u32(distances.drifts(catalog, row, column) * drift_cost(few.size) + Int(row != column))
-      )
-    }
-  }
-
-  assignment.lowest_of_cheapest(Costs { rows: few.size, columns: many.size, cells })
-}
-
-// One drift outweighs a change in every pair, so changes only settle ties.
-fn drift_cost(pair_count: Size) -> Int {
-  claim result > pair_count  // No test has every size.
-
-  pair_count + 1
+  distances.best_partners(catalog, rows, columns)
 }
