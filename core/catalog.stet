@@ -20,8 +20,7 @@ pub type Node =
 pub data Group { shape: Place, size: Size, slots: List<Slot> }
 pub data Slot { place: Place, id: Id, size: Size }
 
-// If `is_ranked`, the items are singles from low to high, and any that's between two that match
-// matches them both.
+// If every item is ranked, they're in order from low to high.
 pub data Bag { size: Size, items: List<Item>, is_ranked: Bool }
 pub data Item { id: Id, count: Size }
 
@@ -42,7 +41,13 @@ pub fn Catalog.new() -> Catalog { Catalog {} }
 // Returns the number of a lookalike's value.
 pub fn Catalog.add(edit self, part: Part) -> Id { @add_at(0, part) }
 
-// Orders two singles in one place, as a bag that's ranked does.
+// True of a single value, unless it has a default. Of the ranked values in one place, any that's
+// between two that match is a match for both.
+pub fn Catalog.is_ranked(self, id: Id) -> Bool {
+  @nodes[id] is :single(part) and part.tolerance is not :defaulted(_)
+}
+
+// Orders two ranked values that are in one place.
 pub fn Catalog.is_lower(self, a: Id, b: Id) -> Bool { @keys.key_at(a)[..] < @keys.key_at(b)[..] }
 
 fn Catalog.add_at(edit self, place: Place, part: Part) -> Id {
@@ -96,7 +101,7 @@ fn Catalog.add_bag(edit self, alike: [Slot]) -> Id {
 
   if @find_key() is some(id) { return id }
 
-  is_ranked = items.all(item => @nodes[item.id] is :single(_))
+  is_ranked = items.all(item => @is_ranked(item.id))
   if is_ranked { items.sort_with((a, b) => @is_lower(a.id, b.id)) }
   @push(:bag(Bag { size: alike.size, items, is_ranked }))
 }

@@ -3,6 +3,7 @@
 
 import ./assignment { Sides }
 import ./catalog { Bag, Catalog, Group, Id, Item, items_of }
+import ./index { Index }
 import ./matching { matches }
 
 pub fn drifts(catalog: Catalog, a: Id, b: Id) -> Int {
@@ -44,12 +45,13 @@ fn bag_drifts(catalog: Catalog, a: Bag, b: Bag) -> Int {
     return many.size - most_matches(catalog, few.items, many.items)
   }
 
-  many.size
-    - few.size
-    + assignment.fewest_drifts(
-      sides_of(few.items, many.items),
-      row => drifts_from(catalog, few.items[row].id, many.items),
-    )
+  var others = Index.new(many.items.map(item => item.id))
+  paired = assignment.fewest_drifts(
+    sides_of(few.items, many.items),
+    row => others.drifts_from(catalog, few.items[row].id),
+  )
+
+  paired + many.size - few.size
 }
 
 // If the lowest items of two ranked bags match, nothing is lost by pairing them. If they don't, the
@@ -79,9 +81,10 @@ fn most_matches(catalog: Catalog, a: [Item], b: [Item]) -> Int {
 // For each of `few`, the position of its pair in `many`. Both are sorted from low to high.
 pub fn best_partners(catalog: Catalog, few: [Id], many: [Id]) -> List<Size> {
   (rows, columns) = (items_of(few), items_of(many))
+  var others = Index.new(columns.map(column => column.id))
   assignment.lowest_of_best(
     sides_of(rows, columns),
-    row => drifts_from(catalog, rows[row].id, columns),
+    row => others.drifts_from(catalog, rows[row].id),
   )
 }
 
@@ -92,8 +95,4 @@ fn sides_of(rows: [Item], columns: [Item]) -> Sides {
     columns: columns.map(column => column.count),
     twins: rows.map(row => ids.position(row.id)),
   }
-}
-
-fn drifts_from(catalog: Catalog, id: Id, items: [Item]) -> List<u32> {
-  items.map(item => u32(drifts(catalog, id, item.id)))
 }

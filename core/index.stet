@@ -1,0 +1,110 @@
+// Counts the drifts between one value and each of many others at once. It goes through just the
+// others that share each of the one's places, and weighs each different value there only once.
+
+import ./catalog { Catalog, Id, Place }
+import ./distances
+
+// With no more values than this, an index costs more to make than it saves.
+const too_few = 8
+
+pub type Index { ids: List<Id>, use_count: Size = 0, layout: Layout = :plain }
+
+type Layout =
+  | plain
+  | ranked(List<u32>)  // The positions of the values, from low to high.
+  | split(Split)
+
+// The values that are groups, taken apart.
+data Split {
+  shapes: List<u32>,  // For each value, its shape and its size, if it's a group.
+  sizes: List<u32>,
+  bags: List<u32>,  // The positions of those that are bags.
+  places: Map<Place, Holders>,
+}
+
+// The groups that have something in one place.
+data Holders { entries: List<Holder>, inside: Index }
+data Holder { position: u32, inside_at: u32, size: u32 }
+
+const no_shape = u32.max_value()
+
+pub fn Index.new(take ids: List<Id>) -> Index { Index { ids } }
+
+// Returns the drifts between one value and each of those in the index.
+pub fn Index.drifts_from(edit self, catalog: Catalog, id: Id) -> List<u32> {
+  // Laying the values out takes as long as a few passes, and often there's only one.
+  @use_count += 1
+  if @use_count == too_few and @ids.size > too_few { @layout = layout_of(catalog, @ids) }
+
+  if @layout is :ranked(order) and catalog.is_ranked(id) {
+    // allow(may-not-terminate): each call that leads back here goes a level down the value.
+    return ranked_drifts(catalog, id, @ids, order)
+  }
+
+  if edit @layout is :split(split) and catalog.nodes[id] is :group(_) {
+    return split.drifts_from(catalog, id, @ids)
+  }
+
+  @ids.map(other => u32(distances.drifts(catalog, id, other)))
+}
+
+fn layout_of(catalog: Catalog, ids: [Id]) -> Layout {
+  if ids.all(id => catalog.is_ranked(id)) {
+    var order = List.filled_by(ids.size, position => u32(position))
+    order.sort_with((a, b) => catalog.is_lower(ids[a], ids[b]))
+    return :ranked(order)
+  }
+
+  var split = Split {
+    shapes: List.filled(ids.size, no_shape),
+    sizes: List.filled(ids.size, 0),
+    bags: [],
+    places: Map(),
+  }
+
+  var inside_positions = Map<Id, u32>()
+  for position, id in ids {
+    if catalog.nodes[id] is :bag(_) { split.bags.push(u32(position)) }
+    :group(group) = catalog.nodes[id] else continue
+    (split.shapes[position], split.sizes[position]) = (u32(group.shape), u32(group.size))
+    for slot in group.slots {
+      edit holders =
+        split.places.get_or_insert(slot.place, Holders { entries: [], inside: Index.new([]) })
+      inside_at = inside_positions.get_or_insert(slot.id, u32(holders.inside.ids.size))
+      if inside_at == holders.inside.ids.size { holders.inside.ids.push(slot.id) }
+      holders.entries.push(Holder { position: u32(position), inside_at, size: u32(slot.size) })
+    }
+  }
+
+  :split(split)
+}
+
+// The singles that match one are side by side.
+fn ranked_drifts(catalog: Catalog, id: Id, ids: [Id], order: [u32]) -> List<u32> {
+  start = order.partition_point(
+    at => catalog.is_lower(ids[at], id) and distances.drifts(catalog, id, ids[at]) > 0
+  )
+  count = order[start..].partition_point(at => distances.drifts(catalog, id, ids[at]) == 0)
+  var drifts = List.filled(ids.size, u32(1))
+  for at in order[start..start + count] { drifts[at] = 0 }
+  drifts
+}
+
+// Each entry of two groups is a drift, unless the other has its place.
+fn Split.drifts_from(edit self, catalog: Catalog, id: Id, ids: [Id]) -> List<u32> {
+  :group(group) = catalog.nodes[id] else panic("only a group is split")
+  (shape, size) = (u32(group.shape), u32(group.size))
+  var drifts =
+    List<u32>.filled_by(ids.size, at => if @shapes[at] == shape { size + @sizes[at] } else { 1 })
+  for at in @bags { drifts[at] = u32(distances.drifts(catalog, id, ids[at])) }
+  for slot in group.slots {
+    edit holders = @places.get(slot.place) else continue
+    inside = holders.inside.drifts_from(catalog, slot.id)
+    for holder in holders.entries {
+      drifts[holder.position] =
+        drifts[holder.position] + inside[holder.inside_at] - holder.size - u32(slot.size)
+    }
+  }
+
+  drifts
+}
