@@ -16,6 +16,7 @@ pub data Sides {
 
 // `drifts_of` gives the drifts between a row and each column. It's called at most once for a row.
 pub fn fewest_drifts(sides: Sides, drifts_of: fn(Size) -> List<u32>) -> Int {
+  // allow(may-not-terminate): `drifts_of` only comes back here for the values inside a row.
   solution = solve(sides, drifts_of)
   var total = 0
   for row, price in solution.row_prices { total += price * sides.rows[row] }

@@ -12,7 +12,7 @@ pub type Id = Size
 pub type Place = Size
 
 pub type Node =
-  | single(Part)
+  | single(read Part)
   | group(Group)
   | bag(Bag)  // The entries of a group that go by one key, if there are several.
 
@@ -31,15 +31,22 @@ pub fn items_of(ids: [Id]) -> List<Item> {
 
 pub type Catalog {
   pub readonly nodes: List<Node> = [],
-  keys: Set<List<u8>> = Set(),  // What tells each node from the others.
-  places: Set<List<u8>> = Set(),
+  keys: Map<List<u8>, Bool> = Map(),  // What tells each node from the others.
+  named_places: Map<List<u8>, Place> = Map(),
+  numbered_places: List<List<Place>> = [[]],  // For each place, those of the positions under it.
   scratch: List<u8> = [],
 }
 
 pub fn Catalog.new() -> Catalog { Catalog {} }
 
-// Returns the number of a lookalike's value.
-pub fn Catalog.add(edit self, part: Part) -> Id { @add_at(0, part) }
+// Returns the number of each lookalike's value.
+pub fn Catalog.add(edit self, parts: [read Part]) -> List<Id> {
+  from parts
+
+  var ids = List<Id>()
+  for part in parts { ids.push(@add_at(0, part)) }
+  ids
+}
 
 // True of a single value, unless it has a default. Of the ranked values in one place, any that's
 // between two that match is a match for both.
@@ -51,6 +58,8 @@ pub fn Catalog.is_ranked(self, id: Id) -> Bool {
 pub fn Catalog.is_lower(self, a: Id, b: Id) -> Bool { @keys.key_at(a)[..] < @keys.key_at(b)[..] }
 
 fn Catalog.add_at(edit self, place: Place, part: Part) -> Id {
+  from part
+
   if part.value is :group(shape, parts) { return @add_group(place, shape, parts) }
 
   // Accepted spellings all match each other, so nothing else may come between them.
@@ -58,18 +67,23 @@ fn Catalog.add_at(edit self, place: Place, part: Part) -> Id {
     part.tolerance is :spellings(accepted) and part.value is :text(text) and accepted.has(text)
   @start_key(place, u8(Int(is_accepted)))
   ordering.add_single(part.value, edit @scratch)
-  @find_key() else @push(:single(part))
+  id = @id_of_key()
+  if id == @nodes.size { @nodes.push(:single(part)) }
+  id
 }
 
 fn Catalog.add_group(edit self, outer: Place, shape: Shape, parts: Map<Step, Part>) -> Id {
-  inside = if shape is :case(name) { @place_under(outer, name) } else { outer }
+  from parts
+
+  inside = if shape is :case(name) { @place_named(outer, name) } else { outer }
   var entries = List<Slot>()
+  entries.reserve(parts.size)
   for step, part in parts {
     // Two records, cases or lists of one type have their parts in the same order.
     place = if step is :key(key) {
-      @place_under(inside, unnumbered(key))
+      @place_named(inside, unnumbered(key))
     } else {
-      @place_under(inside, u32(entries.size).be_bytes())
+      @place_at(inside, entries.size)
     }
 
     // allow(may-not-terminate): each call goes a level down the tree.
@@ -79,7 +93,12 @@ fn Catalog.add_group(edit self, outer: Place, shape: Shape, parts: Map<Step, Par
   slots = if shape.is_unordered() { @with_bags(entries) } else { entries }
   @start_key(inside, 2)
   for slot in slots { @scratch.put_be32(u32(slot.id)) }
-  @find_key() else @push(:group(Group { shape: inside, size: parts.size, slots }))
+  id = @id_of_key()
+  if id == @nodes.size {
+    @nodes.push(:group(Group { shape: inside, size: parts.size, slots }))
+  }
+
+  id
 }
 
 fn Catalog.with_bags(edit self, entries: [Slot]) -> List<Slot> {
@@ -99,19 +118,30 @@ fn Catalog.add_bag(edit self, alike: [Slot]) -> Id {
     @scratch.put_be32(u32(item.count))
   }
 
-  if @find_key() is some(id) { return id }
+  id = @id_of_key()
+  if id < @nodes.size { return id }
 
   is_ranked = items.all(item => @is_ranked(item.id))
   if is_ranked { items.sort_with((a, b) => @is_lower(a.id, b.id)) }
-  @push(:bag(Bag { size: alike.size, items, is_ranked }))
+  @nodes.push(:bag(Bag { size: alike.size, items, is_ranked }))
+  id
 }
 
-fn Catalog.place_under(edit self, outer: Place, step: [u8]) -> Place {
+fn Catalog.place_named(edit self, outer: Place, name: [u8]) -> Place {
   @start_key(outer, 0)
-  @scratch.extend(step)
-  if @places.position(@scratch) is some(position) { return position + 1 }
-  @places.add(@scratch)
-  @places.size
+  @scratch.extend(name)
+  place = @named_places.get_or_insert(@scratch, @numbered_places.size)
+  if place == @numbered_places.size { @numbered_places.push([]) }
+  place
+}
+
+fn Catalog.place_at(edit self, outer: Place, position: Size) -> Place {
+  if position == @numbered_places[outer].size {
+    @numbered_places[outer].push(@numbered_places.size)
+    @numbered_places.push([])
+  }
+
+  @numbered_places[outer][position]
 }
 
 fn Catalog.start_key(edit self, place: Place, tag: u8) {
@@ -120,10 +150,5 @@ fn Catalog.start_key(edit self, place: Place, tag: u8) {
   @scratch.push(tag)
 }
 
-fn Catalog.find_key(self) -> Id? { try @keys.position(@scratch) }
-
-fn Catalog.push(edit self, take node: Node) -> Id {
-  @keys.add(@scratch)
-  @nodes.push(node)
-  @nodes.size - 1
-}
+// The number of the key that's in `scratch`. If that's new, the caller has to add its node.
+fn Catalog.id_of_key(edit self) -> Id { @keys.position_or_insert(@scratch, false) }

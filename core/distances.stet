@@ -1,6 +1,7 @@
 // Counts the drifts between two values in a catalog, once the lookalikes inside them are paired.
 // It visits each pair of places once, as anything more would double the work at each level.
 
+import graph
 import ./assignment { Sides }
 import ./catalog { Bag, Catalog, Group, Id, Item, items_of }
 import ./index { Index }
@@ -45,6 +46,10 @@ fn bag_drifts(catalog: Catalog, a: Bag, b: Bag) -> Int {
     return many.size - most_matches(catalog, few.items, many.items)
   }
 
+  if many.size <= small_bag {
+    return plain_drifts(catalog, few, many) + many.size - few.size
+  }
+
   var others = Index.new(many.items.map(item => item.id))
   paired = assignment.fewest_drifts(
     sides_of(few.items, many.items),
@@ -52,6 +57,25 @@ fn bag_drifts(catalog: Catalog, a: Bag, b: Bag) -> Int {
   )
 
   paired + many.size - few.size
+}
+
+// Up to this size, weighing every pair is quicker than finding which ones matter.
+const small_bag = 16
+
+fn plain_drifts(catalog: Catalog, few: Bag, many: Bag) -> Int {
+  var cells = List<u32>()
+  cells.reserve(few.size * many.size)
+  for x in few.items {
+    for y in many.items { cells.grow_by(y.count, u32(drifts(catalog, x.id, y.id))) }
+    for _ in 0..(x.count - 1) * many.size { cells.push(cells[cells.size - many.size]) }
+  }
+
+  var total = 0
+  for row, column in graph.min_cost_assignment(few.size, many.size, cells) {
+    total += cells[row * many.size + (column else panic("there are enough columns"))]
+  }
+
+  total
 }
 
 // If the lowest items of two ranked bags match, nothing is lost by pairing them. If they don't, the

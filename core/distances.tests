@@ -1,4 +1,3 @@
-import graph
 import random { Rng }
 import ./values { Part, Step, Tolerance, Value }
 
@@ -49,9 +48,10 @@ test "two bags of single values are as far apart as their best pairs" (seed: u64
     a = List.filled_by(rng.below(30), _ => draw_value(edit rng, kind))
     b = List.filled_by(rng.below(30), _ => draw_value(edit rng, kind))
     var catalog = Catalog.new()
-    (x, y) = (catalog.add(bag(a, tolerance)), catalog.add(bag(b, tolerance)))
-    expect drifts(catalog, x, y) == fewest_drifts(a, b, tolerance)
-    expect catalog.add(bag(a.reversed(), tolerance)) == x
-    expect (x == y) == (fewest_drifts(a, b, :exact) == 0)
+    bags = [bag(a, tolerance), bag(b, tolerance), bag(a.reversed(), tolerance)]
+    ids = catalog.add([bags[0], bags[1], bags[2]])
+    expect drifts(catalog, ids[0], ids[1]) == fewest_drifts(a, b, tolerance)
+    expect ids[2] == ids[0]
+    expect (ids[0] == ids[1]) == (fewest_drifts(a, b, :exact) == 0)
   }
 }

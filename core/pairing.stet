@@ -378,7 +378,7 @@ fn partners(few: [read Part], many: [read Part]) -> List<Size> {
 
   // It may still be, once the lookalikes inside them are paired.
   var catalog = Catalog.new()
-  (rows, columns) = (few.map(part => catalog.add(part)), many.map(part => catalog.add(part)))
+  (rows, columns) = (catalog.add(few), catalog.add(many))
   is_report_empty =
     few.size == many.size and in_order.all(i => distances.drifts(catalog, rows[i], columns[i]) == 0)
   if is_report_empty or rows == columns[..few.size] { return in_order }
