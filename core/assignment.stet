@@ -50,7 +50,7 @@ data Solution {
 }
 
 // One drift outweighs a change in every pair, so changes only settle ties.
-fn drift_cost(pair_count: Size) -> Int {
+pub fn drift_cost(pair_count: Size) -> Int {
   claim result > pair_count  // No test has every size.
 
   pair_count + 1

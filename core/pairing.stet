@@ -8,6 +8,7 @@ import ./distances
 import ./drifts { Drift, covers, drifts_between, has_drifted, is_complete, is_real, part_at }
 import ./matching { matches }
 import ./ordering
+import ./small
 import ./values { Part, Step, unnumbered }
 
 // The step to the entry that's `number`th, from 1, of those whose keys print as `text`.
@@ -169,7 +170,7 @@ fn has_any_drift(baseline: Part, reported: Part) -> Bool {
   not matches(baseline.value, reported.value, baseline.tolerance)
 }
 
-fn has_lookalikes(part: Part) -> Bool {
+pub fn has_lookalikes(part: Part) -> Bool {
   part.value is :group(shape, entries)
     and shape.is_unordered()
     and entries.any((step, _) => repeated_key(step) is not none)
@@ -375,8 +376,9 @@ fn partners(few: [read Part], many: [read Part]) -> List<Size> {
   }
 
   if is_plainly_enough { return in_order }
+  if small.best_partners(few, many) is some(found) { return found }
 
-  // It may still be, once the lookalikes inside them are paired.
+  // Sorting may still be enough, once the lookalikes inside them are paired.
   var catalog = Catalog.new()
   (rows, columns) = (catalog.add(few), catalog.add(many))
   is_report_empty =
