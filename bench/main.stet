@@ -51,6 +51,10 @@ fn report(name: Str, size: Size) -> List<Drift>? {
     "rule-gains" => firewalls(rules(size), one_gains(rules(size), "8.8.8.8"))
     "rule-gains-reversed" => firewalls(rules(size), one_gains(rules(size), "1.1.1.1").reversed())
     "rules-all-gain" => firewalls(rules(size), rules(size).map(rule => with_host(rule, "8.8.8.8")))
+    "rules-alike" => {
+      baseline = List.filled_by(size, i => with_host(rules(1)[0], "host {i}"))
+      firewalls(baseline, baseline.map(rule => with_host(rule, "8.8.8.8")))
+    }
     "rules-edited" => {
       baseline = drawn_rules(edit rng, size, 1000)
       firewalls(baseline, edited(edit rng, baseline, rule => with_host(rule, "8.8.8.8")))

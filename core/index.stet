@@ -4,7 +4,11 @@
 import ./catalog { Catalog, Id, Place }
 import ./distances
 
-// With no more values than this, an index costs more to make than it saves.
+// Laying the values out takes about as long as this many passes over them, and often there's just
+// one.
+const plain_passes = 32
+
+// With no more values than this, it saves nothing.
 const too_few = 8
 
 pub type Index { ids: List<Id>, use_count: Size = 0, layout: Layout = :plain }
@@ -32,9 +36,8 @@ pub fn Index.new(take ids: List<Id>) -> Index { Index { ids } }
 
 // Returns the drifts between one value and each of those in the index.
 pub fn Index.drifts_from(edit self, catalog: Catalog, id: Id) -> List<u32> {
-  // Laying the values out takes as long as a few passes, and often there's only one.
   @use_count += 1
-  if @use_count == too_few and @ids.size > too_few { @layout = layout_of(catalog, @ids) }
+  if @use_count == plain_passes and @ids.size > too_few { @layout = layout_of(catalog, @ids) }
 
   if @layout is :ranked(order) and catalog.is_ranked(id) {
     // allow(may-not-terminate): each call that leads back here goes a level down the value.
@@ -97,14 +100,23 @@ fn Split.drifts_from(edit self, catalog: Catalog, id: Id, ids: [Id]) -> List<u32
   var drifts =
     List<u32>.filled_by(ids.size, at => if @shapes[at] == shape { size + @sizes[at] } else { 1 })
   for at in @bags { drifts[at] = u32(distances.drifts(catalog, id, ids[at])) }
+
+  // Where all of the others have one value, it adds the same to each.
+  var for_each = 0
   for slot in group.slots {
     edit holders = @places.get(slot.place) else continue
     inside = holders.inside.drifts_from(catalog, slot.id)
+    if inside is [only] and holders.entries.size == ids.size {
+      for_each += Int(only) - holders.entries[0].size - slot.size
+      continue
+    }
+
     for holder in holders.entries {
-      drifts[holder.position] =
-        drifts[holder.position] + inside[holder.inside_at] - holder.size - u32(slot.size)
+      edit count = drifts[holder.position]
+      count = count + inside[holder.inside_at] - holder.size - u32(slot.size)
     }
   }
 
+  for edit count in drifts { count = u32(count + for_each) }
   drifts
 }

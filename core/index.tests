@@ -36,7 +36,7 @@ fn draw_loads(edit rng: Rng, count: Size, kinds: [Int], depth: Int) -> List<Load
 test "an index gives the drifts that comparing each value in turn does" (seed: u64) {
   var rng = random.new(seed), catalog = Catalog.new()
   kinds = List.filled_by(rng.between(1, 3), _ => rng.below(7))
-  parts = draw_loads(edit rng, 100, kinds, 2).map(load => snapshot((load, 0)))
+  parts = draw_loads(edit rng, 200, kinds, 2).map(load => snapshot((load, 0)))
   var borrowed = List<read Part>()
   for part in parts { borrowed.push(part) }
   ids = catalog.add(borrowed)

@@ -46,6 +46,7 @@ long-radios-off 10000 1837641339 591299
 mixers-edited 100 4091436352 70
 mixers-unrelated 1000 2174741268 65
 radios-off 100 2695988638 1468295
+rules-alike 10000 203900981 938891
 rules-all-gain 10000 203900981 938891
 rules-edited 10000 540340155 118117
 rules-unrelated 10000 471615089 8578741
