@@ -44,6 +44,8 @@ pub fn Catalog.add(edit self, parts: [read Part]) -> List<Id> {
   from parts
 
   var ids = List<Id>()
+  @nodes.reserve(parts.size)
+  @keys.reserve(parts.size)
   for part in parts { ids.push(@add_at(0, part)) }
   ids
 }

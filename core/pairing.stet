@@ -192,6 +192,7 @@ fn renumbered(expected: Map<Step, Part>, take found: Map<Step, Part>) -> Map<Ste
   pairs = best_pairs(expected, found)
   spec entries = found.entry_list()
   var moved = Map<Step, Part>()
+  moved.reserve(found.size)
   for i, (step, part) in take found.into_list() {
     invariant moved.size == i
     invariant every j, entry in moved.entry_list() {

@@ -35,6 +35,7 @@ pub fn Seating.new(rows: [Size], columns: [Size]) -> Seating {
     holders: List.filled(columns.size, Set()),
   }
 
+  seating.seats[rows.size].reserve(columns.size)
   for column, count in columns { seating.add(rows.size, column, count) }
   seating
 }

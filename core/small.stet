@@ -6,9 +6,14 @@ import ./matching { matches }
 import ./pairing { has_lookalikes }
 import ./values { Part }
 
+// Past this, the search for many is as quick.
+const most_rows = 12
+
 // For each of `few`, the position of its pair in `many`. Both are sorted from low to high. Returns
 // none if there are too many, or if they have lookalikes inside them.
 pub fn best_partners(few: [read Part], many: [read Part]) -> List<Size>? {
+  if few.size > most_rows { return none }
+
   // A pairing's positions are the last digits of its total, in this base, so they settle ties.
   base = i128(many.size)
   var digits: i128 = 1

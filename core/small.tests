@@ -32,11 +32,10 @@ fn sorted(parts: [Part]) -> List<read Part> {
 
 test "a few lookalikes get the pairs that the search for many would give them" (seed: u64) {
   var rng = random.new(seed), catalog = Catalog.new()
-  (size, spread) = (rng.between(1, 24), rng.between(1, 4))
+  (size, spread) = (rng.between(1, most_rows), rng.between(1, 4))
   a = draw_ports(edit rng, size, spread)
   b = draw_ports(edit rng, size + rng.below(2) * rng.below(8), spread)
   (few, many) = (sorted(a), sorted(b))
   (rows, columns) = (catalog.add(few), catalog.add(many))
-  found = best_partners(few, many)
-  expect found == distances.best_partners(catalog, rows, columns) or (found is none and size > 20)
+  expect best_partners(few, many) == distances.best_partners(catalog, rows, columns)
 }

@@ -13,6 +13,7 @@ fn by_key<T: Settings>(items: [T], declared: Tolerance) -> Value {
 
   tolerance = declared.for_values()
   var parts = Map<Step, Part>(), counts = Map<Text, Int>()
+  parts.reserve(items.size)
   for item in items {
     part = to_part(item, tolerance)
     key: Text = match declared {
