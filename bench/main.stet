@@ -85,6 +85,10 @@ fn report(name: Str, size: Size) -> List<Drift>? {
       baseline = List.filled_by(size, _ => mixer(edit rng, 1000))
       sites(baseline, [Mixer { bands: baseline[0].bands[1..] }] + baseline[1..].reversed())
     }
+    "long-mixers-unrelated" => sites(
+      List.filled_by(size, _ => mixer(edit rng, 1000)),
+      List.filled_by(size, _ => mixer(edit rng, 1000)),
+    )
     "mixers-unrelated" => sites(
       List.filled_by(size, _ => mixer(edit rng, 5)),
       List.filled_by(size, _ => mixer(edit rng, 5)),

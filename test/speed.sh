@@ -42,6 +42,7 @@ levels-apart 10000 2610445105 47
 levels-noisy 10000 1007415545 28121
 links-edited 10000 1478778871 53916
 links-unrelated 10000 987152432 350646
+long-mixers-unrelated 10 3653450035 294887
 long-radios-off 10000 1837641339 591299
 mixers-edited 100 4091436352 70
 mixers-unrelated 1000 2174741268 65
