@@ -7,12 +7,12 @@
 
 import ./seating { Choices, Seating }
 
-// How many there are of each different row and column. There are no more rows in all than columns.
+// How many there are of each different row and column.
 pub data Sides {
   rows: List<Size>,
   columns: List<Size>,
   twins: List<Size?>,  // For each row, the column that's equal to it. Any other is a change.
-}
+} where rows.sum() <= columns.sum(), twins.size == rows.size
 
 // `drifts_of` gives the drifts between a row and each column. It's called at most once for a row.
 pub fn fewest_drifts(sides: Sides, drifts_of: fn(Size) -> List<u32>) -> Int {
