@@ -1,11 +1,5 @@
 # Notes
 
-## Open questions
-- **Should an absent text match an empty one, if its default is `""` or a spelling of that?** A
-  default would make them match, but rule 3 and SPEC.md say that they never do. Rule 3 is kept, so
-  that pair is still a drift. Only `""` is taken to be empty, so 0 and false can match an absent
-  field.
-
 ## Rules that must always hold
 1. A field that stays within its declared tolerance is never reported.
 2. A field that strays beyond its tolerance is always reported, with both values and that tolerance.
@@ -31,12 +25,15 @@
   of the case's parts.
 - A list of tuples or of optional records can't be matched by name. A list of refined, distinct or
   boxed records can.
+- A distinct type that holds itself takes a margin or spellings if they fit every other value in it.
+  One that holds only itself takes neither.
 - A Duration or a Moment takes no margin, so a timeout that may stray has to be kept as a number.
 - An optional record or list that only one side has is one drift, at that field. So is a variant
   whose case changed.
 - A present optional that holds none doesn't match an absent one.
 - A default on a variant's case is for each of the case's parts, and has to fit each.
 - An optional inside another optional takes no default. A refined, distinct or boxed optional does.
+- Only `""` counts as empty against a default, so 0 and false can match an absent field.
 - A default doesn't stand in for a field whose record is absent, or whose item is missing.
 - A variant's case that's named `absent` or `missing` prints with a colon before it.
 - Text prints in quotes, with every line break, control character and direction mark escaped. That
