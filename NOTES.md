@@ -13,8 +13,8 @@
 8. Every item on either side is either matched with exactly one on the other side, or reported.
 9. A value that's beyond its field's tolerance from the default is always reported against an absent
    one, in either direction.
-10. A record that declares no default builds wherever it did before there were defaults, and gets the
-    same report, no slower.
+10. A record that declares no default builds wherever it did before there were defaults, and gets
+    the same report, no slower.
 
 ## Other rules
 - Two different texts match only if both are accepted spellings. With the spellings "on" and "ON",
