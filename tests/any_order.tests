@@ -1,10 +1,7 @@
 // Lists that are declared to be in any order.
 
 import tolerance { Settings, Tolerance, compare }
-
-fn lines<R: record of Settings>(baseline: R, reported: R) -> List<Text> {
-  compare(baseline, reported).map(drift => "{drift}")
-}
+import ./helpers { lines }
 
 data Bag<T> { items: T }
 Bag<T: Settings> is Settings { items as :any_order }

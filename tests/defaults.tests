@@ -2,10 +2,7 @@
 
 import addr { Addr }
 import tolerance { Settings, Tolerance, Value, compare, defaults_to }
-
-fn lines<R: record of Settings>(baseline: R, reported: R) -> List<Text> {
-  compare(baseline, reported).map(drift => "{drift}")
-}
+import ./helpers { lines }
 
 data Unit { mtu: Int? = none, power: Int? = none, mode: Text? = none, lldp: Bool? = none }
 

@@ -2,7 +2,8 @@
 // tries every pairing. The records are drawn by hand from few values, so that ties are common.
 
 import random { Rng }
-import tolerance { Settings, compare, defaults_to }
+import tolerance { Settings, defaults_to }
+import ./helpers { lines, shuffled, sorted_drifts }
 
 data Port { name: Int, vlan: Int, power: Int, mtu: Int?, tags: List<Int>, levels: List<Int> }
 
@@ -115,10 +116,10 @@ fn place(path: Text, key: Text, earlier: Int) -> Text {
 
 fn list_lines(path: Text, a: [Item], b: [Item]) -> List<Text> {
   pairs = Set.of(a.map(item => copy item.key)).keys().flat_map(key => best_pairs(a, b, key))
-  var lines = List<Text>()
+  var report = List<Text>()
   for i, item in a {
     at = place(path, item.key, a[..i].count(other => other.key == item.key))
-    lines += match pairs.first_where(pair => pair.0 == i) {
+    report += match pairs.first_where(pair => pair.0 == i) {
       some(pair) => item_lines(at, item, b[pair.1])
       none => ["{at}: baseline {item.shown}, reported missing ({item.tolerance})"]
     }
@@ -128,11 +129,11 @@ fn list_lines(path: Text, a: [Item], b: [Item]) -> List<Text> {
     gained = lookalikes(b, item.key).filter(other => not pairs.any(pair => pair.1 == other))
     if gained.find(j) is some(lower) {
       at = place(path, item.key, lookalikes(a, item.key).size + lower)
-      lines.push("{at}: baseline missing, reported {item.shown} ({item.tolerance})")
+      report.push("{at}: baseline missing, reported {item.shown} ({item.tolerance})")
     }
   }
 
-  lines
+  report
 }
 
 fn model_lines(a: Unit, b: Unit) -> List<Text> {
@@ -162,8 +163,6 @@ fn draw_unit(edit rng: Rng, most_numbers: Int, has_mtus: Bool) -> Unit {
   }
 }
 
-fn lines(a: Unit, b: Unit) -> List<Text> { compare(a, b).map(drift => "{drift}") }
-
 test "the report has just the lines that the model finds, in its order" (seed: u64) {
   has_mtus = each(false, true)
   var rng = random.new(seed)
@@ -174,25 +173,12 @@ test "the report has just the lines that the model finds, in its order" (seed: u
   }
 }
 
-fn shuffled<T: Copy>(edit rng: Rng, items: [T]) -> List<T> {
-  var result = copy items
-  rng.shuffle(edit result)
-  result
-}
-
 fn shuffled_inside(edit rng: Rng, ports: [Port]) -> List<Port> {
   shuffled(edit rng, ports).map(port => Port {
     ..port,
     tags: shuffled(edit rng, port.tags),
     levels: shuffled(edit rng, port.levels),
   })
-}
-
-// An item that's shown whole prints its lists in their own order, so this sorts its bytes.
-fn drifts(a: Unit, b: Unit) -> List<(Text, Text, List<u8>)> {
-  compare(a, b)
-    .map(drift => (drift.path(), "{drift.baseline}", "{drift.reported}".bytes.sorted()))
-    .sorted()
 }
 
 test "reordering the unit's items never changes which drifts are reported" (seed: u64) {
@@ -209,6 +195,6 @@ test "reordering the unit's items never changes which drifts are reported" (seed
       pool: shuffled_inside(edit rng, b.pool),
     }
 
-    expect drifts(a, inner) == drifts(a, b) and lines(b, inner).is_empty()
+    expect sorted_drifts(a, inner) == sorted_drifts(a, b) and lines(b, inner).is_empty()
   }
 }

@@ -2,6 +2,7 @@
 
 import random
 import tolerance { Settings, Step, Value, compare }
+import ./helpers { lines }
 
 type Level = Int where 0 <= it <= 3
 
@@ -24,10 +25,6 @@ fn one_bank<T: Copy>(loads: [T]) -> Rack<T> { rack<T>(loads.map(load => (true, l
 
 fn reversed<T: Copy>(original: Rack<T>) -> Rack<T> {
   Rack<T> { loads: Map.of_pairs(original.loads.map((slot, load) => (slot, load)).reversed()) }
-}
-
-fn lines<R: record of Settings>(baseline: R, reported: R) -> List<Text> {
-  compare(baseline, reported).map(drift => "{drift}")
 }
 
 test "equal records don't drift, in whatever order their entries came" {

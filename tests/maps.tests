@@ -1,13 +1,10 @@
 import tolerance { Settings, compare }
+import ./helpers { lines }
 
 data Board { limits: Map<Text, Int>? = none, vlans: Set<u16>? = none }
 Board is Settings { limits as :within(2) }
 
 fn limits(pairs: [(Text, Int)]) -> Board { Board { limits: Map.of_pairs(pairs) } }
-
-fn lines<R: record of Settings>(baseline: R, reported: R) -> List<Text> {
-  compare(baseline, reported).map(drift => "{drift}")
-}
 
 test "a Map's values are compared by key, in whatever order they came" {
   expect lines(limits([("cpu", 80), ("psu", 60)]), limits([("psu", 62), ("cpu", 78)])).is_empty()

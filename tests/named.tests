@@ -1,10 +1,7 @@
 // Lists whose items are matched by name.
 
 import tolerance { Settings, Step, compare }
-
-fn lines<R: record of Settings>(baseline: R, reported: R) -> List<Text> {
-  compare(baseline, reported).map(drift => "{drift}")
-}
+import ./helpers { lines }
 
 data Port { name: Text, vlan: Int = 10, power: Int = 15 }
 Port is Settings { power as :within(2) }

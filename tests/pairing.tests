@@ -3,6 +3,7 @@
 
 import random { Rng }
 import tolerance { Settings, compare }
+import ./helpers { shuffled, sorted_drifts }
 
 data Slot { bank: Int, serial: Int }
 Slot is Settings { skip serial }
@@ -65,20 +66,15 @@ fn draw_radio(edit rng: Rng) -> Radio { Radio { channel: rng.below(5) / 4, power
 
 // The same entries, with each Map and Set in any order.
 fn shuffled_rack(edit rng: Rng, loads: Map<Slot, Load>) -> Map<Slot, Load> {
-  var entries = loads.map((slot, load) => (slot, shuffled(edit rng, load)))
-  rng.shuffle(edit entries)
-  Map.of_pairs(entries)
+  entries = loads.map((slot, load) => (slot, shuffled_load(edit rng, load)))
+  Map.of_pairs(shuffled(edit rng, entries))
 }
 
-fn shuffled(edit rng: Rng, load: Load) -> Load {
+fn shuffled_load(edit rng: Rng, load: Load) -> Load {
   match load {
-    :list(some(items)) => :list(items.map(item => shuffled(edit rng, item)))
+    :list(some(items)) => :list(items.map(item => shuffled_load(edit rng, item)))
     :rack(loads) => :rack(shuffled_rack(edit rng, loads))
-    :radios(radios) => {
-      var members = radios.keys()
-      rng.shuffle(edit members)
-      :radios(Set.of(members))
-    }
+    :radios(radios) => :radios(Set.of(shuffled(edit rng, radios.keys())))
     else => load
   }
 }
@@ -182,19 +178,13 @@ test "entries of any kind are paired to give the fewest drifts" (seed: u64) {
   }
 }
 
-// A Map or a Set that's shown whole prints in its own order, so this sorts each value's bytes.
-fn drifts_in_any_order(a: Map<Slot, Load>, b: Map<Slot, Load>) -> List<(Text, Text, List<u8>)> {
-  compare(Unit { fans: a }, Unit { fans: b })
-    .map(drift => (drift.path(), "{drift.baseline}", "{drift.reported}".bytes.sorted()))
-    .sorted()
-}
-
 test "the order of the unit's entries never changes which drifts are reported" (seed: u64) {
   var rng = random.new(seed)
   for _ in 0..20 {
     a = draw_rack(edit rng, 2)
     for b in [draw_rack(edit rng, 2), nudged_rack(edit rng, a)] {
-      expect drifts_in_any_order(a, shuffled_rack(edit rng, b)) == drifts_in_any_order(a, b)
+      expect sorted_drifts(Unit { fans: a }, Unit { fans: shuffled_rack(edit rng, b) })
+        == sorted_drifts(Unit { fans: a }, Unit { fans: b })
     }
   }
 }

@@ -1,4 +1,5 @@
-import tolerance { Settings, Tolerance, Value, compare }
+import tolerance { Settings, Tolerance, Value }
+import ./helpers { lines }
 
 data Port { name: Text, speeds: List<Int> }
 data Switch { fan: Int = 0, mode: Text = "on", ports: List<Port> = [], banner: Text? = none }
@@ -17,7 +18,7 @@ test "a drift prints as one line, with its path, both values and its tolerance" 
     banner: "",
   }
 
-  expect compare(baseline, reported).map(drift => "{drift}") == [
+  expect lines(baseline, reported) == [
     "fan: baseline 0, reported -4 (±3)",
     `mode: baseline "on", reported "off\nfan: fine" (spellings "on", "ON")`,
     "ports[0].speeds[0]: baseline 10, reported 100 (exact)",
@@ -28,7 +29,7 @@ test "a drift prints as one line, with its path, both values and its tolerance" 
 
 test "a device can't add a line to a report, or rewrite one on a terminal" {
   reported = Switch { banner: "a\u{85}b\u{2028}c\u{9b}2K\u{202e}" }
-  expect compare(Switch {}, reported).map(drift => "{drift}")
+  expect lines(Switch {}, reported)
     == [`banner: baseline absent, reported "a\u{85}b\u{2028}c\u{9b}2K\u{202e}" (exact)`]
 }
 
@@ -38,7 +39,7 @@ data Labels { text: Text, keys: Map<Text, Int>, members: Set<Text>, nested: List
 fn printed_with(text: Text) -> Text {
   blank = Labels { text: "-", keys: Map(), members: Set(), nested: none }
   labels = Labels { text, keys: Map.of_pairs([(text, 0)]), members: Set.of([text]), nested: [text] }
-  compare(blank, labels).map(drift => "{drift}").join(" ") + "{Tolerance.spellings([text])}"
+  lines(blank, labels).join(" ") + "{Tolerance.spellings([text])}"
 }
 
 fn is_safe_to_print(text: Str) -> Bool { not text.char_list().any(c => c.is_unsafe_to_print()) }
@@ -60,12 +61,10 @@ type Link = absent | missing
 data Uplink { links: List<Link?> }
 
 test "a case doesn't print as a value that isn't there" {
-  expect compare(Uplink { links: [none] }, Uplink { links: [Link.absent, Link.missing] })
-      .map(drift => "{drift}")
-    == [
-      "links[0]: baseline absent, reported :absent (exact)",
-      "links[1]: baseline missing, reported :missing (exact)",
-    ]
+  expect lines(Uplink { links: [none] }, Uplink { links: [Link.absent, Link.missing] }) == [
+    "links[0]: baseline absent, reported :absent (exact)",
+    "links[1]: baseline missing, reported :missing (exact)",
+  ]
 }
 
 type Milli = Decimal(3)

@@ -1,6 +1,7 @@
 // Sets whose members declare tolerances of their own.
 
 import tolerance { Settings, compare }
+import ./helpers { lines }
 
 data Radio { channel: u8, power: Int }
 Radio is Settings { power as :within(2) }
@@ -11,25 +12,25 @@ fn unit<T: Key + Copy>(members: [T]) -> Unit<T> { Unit<T> { radios: Set.of(membe
 
 fn radio(channel: u8, power: Int) -> Radio { Radio { channel, power } }
 
-fn lines(baseline: [Radio], reported: [Radio]) -> List<Text> {
-  compare(unit<Radio>(baseline), unit<Radio>(reported)).map(drift => "{drift}")
+fn radio_lines(baseline: [Radio], reported: [Radio]) -> List<Text> {
+  lines(unit<Radio>(baseline), unit<Radio>(reported))
 }
 
 test "a member's field is held to its own margin" {
-  expect lines([radio(6, 20)], [radio(6, 22)]).is_empty()
-  expect lines([radio(6, 20)], [radio(6, 23)])
+  expect radio_lines([radio(6, 20)], [radio(6, 22)]).is_empty()
+  expect radio_lines([radio(6, 20)], [radio(6, 23)])
     == ["radios[\{channel: 6}].power: baseline 20, reported 23 (±2)"]
 }
 
 test "members that share their exact fields are paired, whatever their order" {
   baseline = [radio(6, 10), radio(6, 20), radio(11, 20)]
-  expect lines(baseline, [radio(11, 19), radio(6, 21), radio(6, 8)]).is_empty()
-  expect lines(baseline, [radio(11, 19), radio(6, 24), radio(6, 8)])
+  expect radio_lines(baseline, [radio(11, 19), radio(6, 21), radio(6, 8)]).is_empty()
+  expect radio_lines(baseline, [radio(11, 19), radio(6, 24), radio(6, 8)])
     == ["radios[\{channel: 6} #2].power: baseline 20, reported 24 (±2)"]
 }
 
 test "members that have all drifted are paired low with low" {
-  expect lines([radio(6, 10), radio(6, 30)], [radio(6, 33), radio(6, 13)]) == [
+  expect radio_lines([radio(6, 10), radio(6, 30)], [radio(6, 33), radio(6, 13)]) == [
     "radios[\{channel: 6}].power: baseline 10, reported 13 (±2)",
     "radios[\{channel: 6} #2].power: baseline 30, reported 33 (±2)",
   ]
@@ -37,7 +38,7 @@ test "members that have all drifted are paired low with low" {
 
 test "every member may stray, though leaving most unchanged would take just one drift" {
   baseline = [10, 12, 14, 16].map(power => radio(6, power))
-  expect lines(baseline, [18, 16, 14, 12].map(power => radio(6, power))).is_empty()
+  expect radio_lines(baseline, [18, 16, 14, 12].map(power => radio(6, power))).is_empty()
 }
 
 // Radios whose powers are a margin apart, and have all risen by `rise`.
@@ -48,35 +49,36 @@ fn ladder(size: Size, rise: Int) -> List<Radio> {
 test "that's so however many members there are" {
   for size in List.filled_by(40, i => i + 1) + [70, 300, 600] {
     for rise in [-2, 2] {
-      expect lines(ladder(size, 0), ladder(size, rise).reversed()).is_empty()
+      expect radio_lines(ladder(size, 0), ladder(size, rise).reversed()).is_empty()
 
       // With one more on either side, that one is the only drift.
       longer = ladder(size, rise).reversed() + [radio(6, 9000)]
-      expect lines(ladder(size, 0), longer).size == 1 and lines(longer, ladder(size, 0)).size == 1
+      expect radio_lines(ladder(size, 0), longer).size == 1
+        and radio_lines(longer, ladder(size, 0)).size == 1
     }
   }
 }
 
 test "members are paired on every channel, however many there are" {
   baseline = List.filled_by(768, i => radio(u8(i % 256), i))
-  expect lines(baseline, baseline.reversed()).is_empty()
+  expect radio_lines(baseline, baseline.reversed()).is_empty()
 }
 
 test "one member can't stand in for two" {
-  expect lines([radio(6, 20), radio(6, 21)], [radio(6, 21)])
+  expect radio_lines([radio(6, 20), radio(6, 21)], [radio(6, 21)])
     == ["radios[\{channel: 6}]: baseline \{channel: 6, power: 20}, reported missing (exact)"]
 }
 
 test "each member that's gained has a line of its own" {
   reported = [30, 31, 32, 33, 34, 35, 36, 37, 20].map(power => radio(6, power))
-  expect lines([radio(6, 20)], reported) == List.filled_by(8, i => {
+  expect radio_lines([radio(6, 20)], reported) == List.filled_by(8, i => {
     gained = "\{channel: 6, power: {30 + i}}"
     "radios[\{channel: 6} #{2 + i}]: baseline missing, reported {gained} (exact)"
   })
 }
 
 test "a member whose exact field changes is lost, and another is gained" {
-  expect lines([radio(6, 20)], [radio(7, 20)]) == [
+  expect radio_lines([radio(6, 20)], [radio(7, 20)]) == [
     "radios[\{channel: 6}]: baseline \{channel: 6, power: 20}, reported missing (exact)",
     "radios[\{channel: 7}]: baseline missing, reported \{channel: 7, power: 20} (exact)",
   ]

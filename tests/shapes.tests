@@ -1,10 +1,7 @@
 import addr
 import time
 import tolerance { Settings, compare }
-
-fn lines<R: record of Settings>(baseline: R, reported: R) -> List<Text> {
-  compare(baseline, reported).map(drift => "{drift}")
-}
+import ./helpers { lines }
 
 type Speed = off | auto | fixed(Int) | ramp(from: Int, to: Int)
 Speed is Settings { fixed as :within(50) }

@@ -2,6 +2,7 @@
 
 import random
 import tolerance { Settings, Step, compare, defaults_to }
+import ./helpers { shuffled }
 
 data Holder<T> { held: T }
 
@@ -102,16 +103,11 @@ Router is Settings {
   routes as :named_by(["prefix"]), pool as :any_order, levels as :any_order_within(2)
 }
 
-fn shuffled<T: Copy>(items: [T]) -> List<T> {
-  var rng = random.new(1), result = copy items
-  rng.shuffle(edit result)
-  result
-}
-
 test "a shuffled table of 100,000 routes is compared in good time" {
   set_time_limit(120s)
+  var rng = random.new(1)
   routes = List.filled_by(100_000, i => Route { prefix: "net {i}", metric: 1 })
-  changed = shuffled([Route { prefix: "net 0", metric: 2 }] + routes[1..] + [routes[9]])
+  changed = shuffled(edit rng, [Route { prefix: "net 0", metric: 2 }] + routes[1..] + [routes[9]])
   expect paths(Router { routes }, Router { routes: changed })
     == [`held.routes[{prefix: "net 0"}].metric`, `held.routes[{prefix: "net 9"} #2]`]
   expect paths(Router { pool: routes }, Router { pool: changed }).size == 3
@@ -119,11 +115,12 @@ test "a shuffled table of 100,000 routes is compared in good time" {
 
 test "so are many repeats, and many items that are all within their margin" {
   set_time_limit(120s)
+  var rng = random.new(1)
   route = Route { prefix: "net", metric: 1 }
   baseline = Router { pool: List.filled(size, route), levels: numbers() }
   reported = Router {
     pool: List.filled(size - 1, route),
-    levels: shuffled(numbers().map(n => n + 2)),
+    levels: shuffled(edit rng, numbers().map(n => n + 2)),
   }
 
   expect paths(baseline, reported) == [`held.pool[{prefix: "net", metric: 1} #70000]`]
@@ -137,8 +134,9 @@ Fabric is Settings { links as :any_order }
 
 test "so are 100,000 items that are absent where the baseline has the default" {
   set_time_limit(120s)
+  var rng = random.new(1)
   links =
     List.filled_by(100_000, i => Link { name: "eth{i}", mtu: if i == 9 { 576 } else { 1500 } })
-  reported = shuffled(links.map(link => Link { ..link, mtu: none }))
+  reported = shuffled(edit rng, links.map(link => Link { ..link, mtu: none }))
   expect paths(Fabric { links }, Fabric { links: reported }) == [`held.links[{name: "eth9"}].mtu`]
 }
