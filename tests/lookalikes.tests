@@ -1,31 +1,10 @@
+// Which lookalikes are paired, how ties are settled and how they're numbered. Most of these use
 // Maps whose keys differ only in a skipped field.
 
 import random
 import tolerance { Settings, Step, Value, compare }
 import ./helpers { lines }
-
-type Level = Int where 0 <= it <= 3
-
-data Slot { bank: Bool, serial: Int }
-Slot is Settings { skip serial }
-
-data Load { watts: Level, volts: Level = 0 }
-Load is Settings { watts as :within(1) }
-
-data Rack<T> { loads: Map<Slot, T> }
-
-// Each entry is a bank and its load, and gets a serial number of its own.
-fn rack<T: Copy>(entries: [(Bool, T)], first_serial: Int = 0) -> Rack<T> {
-  var loads = Map<Slot, T>()
-  for index, (bank, load) in entries { loads[Slot { bank, serial: first_serial + index }] = load }
-  Rack<T> { loads }
-}
-
-fn one_bank<T: Copy>(loads: [T]) -> Rack<T> { rack<T>(loads.map(load => (true, load))) }
-
-fn reversed<T: Copy>(original: Rack<T>) -> Rack<T> {
-  Rack<T> { loads: Map.of_pairs(original.loads.map((slot, load) => (slot, load)).reversed()) }
-}
+import ./racks { Load, Rack, Slot, one_bank, reversed }
 
 test "equal records don't drift, in whatever order their entries came" {
   baseline = one_bank<Int>([1, 2])
@@ -212,57 +191,6 @@ fn shuffled_tree(seed: u64, order_seed: u64, level: Int) -> Hub {
 test "the one drift in a tree of any shape is found in good time" (seed: u64, order_seed: u64) {
   report = compare(shuffled_tree(seed, seed, 1), shuffled_tree(seed, order_seed, 2))
   expect report.map(drift => drift.steps.last()) == [some(Step.field("level"))]
-}
-
-// Tries every way to pair one bank's loads.
-fn fewest_drifts(a: [Load], b: [Load]) -> Int {
-  if a.size > b.size { return fewest_drifts(b, a) }
-  first = a.first() else return b.size
-
-  var counts = List<Int>()
-  for i, other in b {
-    differences = [(first.watts - other.watts).abs() > 1, first.volts != other.volts]
-    counts.push(differences.count(differs => differs) + fewest_drifts(a[1..], b[..i] + b[i + 1..]))
-  }
-
-  counts.min() else panic("b is at least as long as a")
-}
-
-type Entries = List<(Bool, Load)> where it.size <= 5
-
-fn loads_in(bank: Bool, entries: Entries) -> List<Load> {
-  entries.filter(entry => entry.0 == bank).map(entry => entry.1)
-}
-
-test "the report is as short as any pairing gives, and no shorter" (a: Entries, b: Entries) {
-  fewest = [true, false].sum(bank => fewest_drifts(loads_in(bank, a), loads_in(bank, b)))
-  (baseline, reported) = (rack<Load>(a), rack<Load>(b, first_serial: 100))
-  expect compare(baseline, reported).size == fewest
-  expect compare(baseline, reversed(reported)).size == fewest
-  expect compare(baseline, reversed(baseline)).is_empty()
-}
-
-type Few<T> = List<T> where it.size <= 3
-
-// The same, for banks of racks. Each side's extra entries are a drift apiece.
-fn fewest_rack_drifts(a: [Few<Load>], b: [Few<Load>]) -> Int {
-  if a.size > b.size { return fewest_rack_drifts(b, a) }
-  first = a.first() else return b.size
-
-  var counts = List<Int>()
-  for i, other in b {
-    counts.push(fewest_drifts(first, other) + fewest_rack_drifts(a[1..], b[..i] + b[i + 1..]))
-  }
-
-  counts.min() else panic("b is at least as long as a")
-}
-
-fn racks(loads: [Few<Load>]) -> Rack<Rack<Load>> {
-  one_bank(loads.map(inner => one_bank<Load>(inner)))
-}
-
-test "so is that of Maps inside one another" (a: Few<Few<Load>>, b: Few<Few<Load>>) {
-  expect compare(racks(a), racks(b)).size == fewest_rack_drifts(a, b)
 }
 
 data Gains { gains: Map<Slot, F64> }

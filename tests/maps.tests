@@ -1,3 +1,5 @@
+// Maps and their keys, and Sets whose members are exact.
+
 import tolerance { Settings, compare }
 import ./helpers { lines }
 

@@ -1,3 +1,5 @@
+// How a drift and its values print.
+
 import tolerance { Settings, Tolerance, Value }
 import ./helpers { lines }
 

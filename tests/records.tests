@@ -1,3 +1,5 @@
+// The rules of SPEC.md, on plain records with optionals and lists.
+
 import tolerance { Drift, Settings, Step, Value, compare }
 
 data Radio { channel: Int = 6, power: Int = 20 }

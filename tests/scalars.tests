@@ -1,3 +1,5 @@
+// Numbers, Bools and times, with and without a margin.
+
 import tolerance { Settings, Value, compare }
 
 data Exact<T> { value: T }

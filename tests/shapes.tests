@@ -1,3 +1,5 @@
+// Variants, tuples, arrays, wrappers, and types that are compared as their text.
+
 import addr
 import time
 import tolerance { Settings, compare }

@@ -1,3 +1,5 @@
+// Texts and Chars, with and without spellings.
+
 import tolerance { Settings, Value, compare }
 
 data Exact<T> { value: T }

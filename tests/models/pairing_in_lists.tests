@@ -3,7 +3,7 @@
 
 import random { Rng }
 import tolerance { Settings, defaults_to }
-import ./helpers { lines, shuffled, sorted_drifts }
+import /tests/helpers { lines, shuffled, sorted_drifts }
 
 data Port { name: Int, vlan: Int, power: Int, mtu: Int?, tags: List<Int>, levels: List<Int> }
 

@@ -3,7 +3,7 @@
 
 import random { Rng }
 import tolerance { Settings, compare }
-import ./helpers { shuffled, sorted_drifts }
+import /tests/helpers { shuffled, sorted_drifts }
 
 data Slot { bank: Int, serial: Int }
 Slot is Settings { skip serial }

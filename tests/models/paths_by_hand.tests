@@ -1,5 +1,6 @@
 // Checks whole reports against a comparison that's written out by hand for a few record types. It
 // names the types' fields itself, so it also checks that each reported path is one of those.
+// None of its records has lookalikes.
 
 import tolerance { Settings, compare, defaults_to }
 
