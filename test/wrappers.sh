@@ -65,6 +65,35 @@ hides 'distinct List<Id>' 'Vlan([Id(n)])' "[0]$one_to_two"
 hides 'distinct Text' 'Vlan("{n}")' ': baseline "1", reported "2" (exact)'
 hides 'tagged(Id) | untagged' ':tagged(Id(n))' ".tagged.0$one_to_two"
 
+# Another module has a private Vlan, and a public Port whose optional Vlan has the default $1. This
+# builds a program that compares an absent one with one of $2.
+build_default() {
+  cat > src/ports.stet <<END
+import fleet/tolerance { Settings, defaults_to }
+type Vlan = distinct Int where it > 0
+pub Vlan is Settings
+pub data Port { vlan: Vlan? }
+Port is Settings { vlan as defaults_to($1) }
+pub fn untagged() -> Port { Port { vlan: none } }
+pub fn tagged(n: Int) -> Port { Port { vlan: Vlan(n) } }
+END
+  cat > src/main.stet <<END
+import fleet/tolerance { compare }
+import ./ports
+fn main() {
+  for drift in compare(ports.untagged(), ports.tagged($2)) { Console.print("{drift}") }
+}
+END
+  stet build src/main.stet --dev -o tmp/app > log 2>&1
+}
+
+build_default 1 1 || { cat log; exit 1; }
+prints ''
+build_default 1 7 || { cat log; exit 1; }
+prints 'vlan: baseline absent, reported 7 (exact; default 1)'
+if build_default 0 1; then echo 'A Vlan was built with the default 0'; exit 1; fi
+grep -qF "\`vlan\` can't hold its default, 0." log || { cat log; exit 1; }
+
 section='type Section = distinct Map<Text, Section>
 data Unit { config: Section }
 fn section(entries: [(Text, Section)]) -> Section { Section(Map.of_pairs(entries)) }'

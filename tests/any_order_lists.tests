@@ -61,6 +61,38 @@ test "an item that takes the margin goes by `item`, even if it's absent" {
   expect level_lines([5], []) == ["levels[item]: baseline 5, reported missing (±2)"]
 }
 
+test "a dozen items find their equals among more than a thousand" {
+  baseline = List<Int?>.filled_by(12, i => 100 * (i + 1))
+  reported = List<Int?>.filled_by(1400, level => level)
+  gained = List.filled_by(1400, level => level).filter(level => not baseline.has(level))
+  report = level_lines(baseline, reported)
+  expect report.size == 1388
+  expect report[0] == "levels[item #13]: baseline missing, reported 0 (±2)"
+  expect report[1387] == "levels[item #1400]: baseline missing, reported 1399 (±2)"
+  for i, level in gained {
+    expect report[i] == "levels[item #{13 + i}]: baseline missing, reported {level} (±2)"
+  }
+}
+
+data Band { gain: Int }
+Band is Settings { gain as :within(2) }
+
+data Mixer { bands: List<Band> }
+Mixer is Settings { bands as :any_order }
+
+data Desk { mixers: List<Mixer> }
+Desk is Settings { mixers as :any_order }
+
+test "the extra records in an item's long list count against pairing it" {
+  bands = List.filled_by(20, i => Band { gain: 10 * i })
+  baseline = Desk { mixers: [Mixer { bands }, Mixer { bands: [Band { gain: 5 }] + bands[1..17] }] }
+  whole = bands.map(band => "\{gain: {band.gain}}").join(", ")
+  expect lines(baseline, Desk { mixers: [Mixer { bands: bands[..17] }] }) == [
+    "mixers[\{}]: baseline \{bands: [{whole}]}, reported missing (exact)",
+    "mixers[\{} #2].bands[\{}].gain: baseline 5, reported 0 (±2)",
+  ]
+}
+
 data Modes { words: List<Text>? }
 Modes is Settings { words as :any_order_spellings(["on", "ON"]) }
 

@@ -62,6 +62,11 @@ test "a caller can read the default from a drift, and the tolerance without it" 
   expect Set.of(report.map(drift => drift.tolerance)).has(defaults_to(20, :within(2)))
 }
 
+test "a drift has the default even if neither side is absent" {
+  expect compare(Unit { power: 18 }, Unit { power: 22 }).map(drift => drift.default())
+    == [some(Value.integer(20))]
+}
+
 test "a default isn't for the record that holds its field" {
   report = compare((some(Unit {}), 0), (none, 0))
   expect report.map(drift => (drift.path(), drift.default(), drift.tolerance.without_default()))
@@ -88,6 +93,15 @@ test "such a default still matches whatever isn't empty, and so do 0 and false" 
   set = Blanks { banner: "-", proxy: "off", vlan: 0, is_on: false }
   expect lines(Blanks {}, set).is_empty() and lines(set, Blanks {}).is_empty()
   expect lines(set, Blanks { ..set, banner: "", proxy: "" }).is_empty()
+}
+
+data Shell { prompt: Text? = none }
+Shell is Settings { prompt as defaults_to(" > ") }
+
+test "a default keeps the spaces at its ends" {
+  expect lines(Shell {}, Shell { prompt: " > " }).is_empty()
+  expect lines(Shell {}, Shell { prompt: ">" })
+    == [`prompt: baseline absent, reported ">" (exact; default " > ")`]
 }
 
 type Percent = Int where 0 <= it <= 100

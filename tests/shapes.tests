@@ -146,3 +146,23 @@ test "a distinct number stays a number, even if it's FromText" {
   expect lines(Listener { port: Port(80) }, Listener { port: Port(82) })
     == ["port: baseline 80, reported 82 (±1)"]
 }
+
+type Mac = distinct [u8; 2]
+
+Mac is Shown {
+  fn text(self) -> Text { "{@value[0]}:{@value[1]}" }
+}
+
+Mac is FromText {
+  fn read(text: Str) -> Mac? {
+    (high, low) = text.cut(':')
+    Mac([try u8.of(try high.to_int()), try u8.of(try (try low).to_int())])
+  }
+}
+
+data Nic { mac: Mac }
+
+test "a distinct array stays an array, even if it's FromText" {
+  expect lines(Nic { mac: Mac([0, 0]) }, Nic { mac: Mac([1, 1]) })
+    == ["mac[0]: baseline 0, reported 1 (exact)", "mac[1]: baseline 0, reported 1 (exact)"]
+}
