@@ -1,4 +1,5 @@
 # Makes a program that adds this package, as a user's would, for the script that includes this.
+# It also has the checks, messages and declarations that several scripts share.
 
 package=$PWD
 work=$(mktemp -d)
@@ -7,6 +8,8 @@ cd "$work"
 stet new app tool empty > /dev/null
 cd app
 stet add "$package" fleet/tolerance > /dev/null
+
+## Checks
 
 # Builds a program that has the declarations $1, and compares the Unit $2 with the Unit $3.
 build() {
@@ -38,3 +41,41 @@ prints() {
   report=$(tmp/app)
   test "$report" = "$1" || { echo "This was reported: $report"; exit 1; }
 }
+
+# A field of the type $2, with the value $3, can't have the tolerance $1. Any import goes in $4.
+refuses_field() {
+  case $1 in :within*) message=$margin ;; *) message=$spellings ;; esac
+  refuses "$4
+data Unit { x: $2 }
+Unit is Settings { x as $1 }" "x: $3" "$message"
+}
+
+# The field `x`, of the type $2, can't be declared as $1. The message is $3, and $4 has other types.
+refuses_list() {
+  refuses "$4
+data Unit { x: $2? }
+Unit is Settings { x as $1 }" 'x: none' "$3"
+}
+
+## Messages
+
+margin='`x` has a margin, which is only for numbers.'
+spellings='`x` has spellings, which are only for text.'
+no_list='`x` is matched in any order, but it reaches no list.'
+
+## Declarations
+
+radio='data Radio { channel: u8, power: Int }
+Radio is Settings { power as :within(2) }'
+
+port='data Port { name: Text, slot: Int }
+Port is Settings { name as :spellings(["eth0", "Ethernet0"]) }'
+
+# These hold a Radio. A Chain and a Tree also hold themselves, ahead of it.
+holders="$radio
+data Holder<T> { first: Int, held: T }
+type Choice<T> = nothing | both(Int, T)
+type Loud = Radio where it.power > 10
+type Spare = distinct Radio
+data Chain { next: List<Chain>, radio: Radio }
+type Tree = branch(List<Tree>) | leaf(Radio)"

@@ -1,7 +1,9 @@
 #!/bin/sh
-# Checks that a record builds if its distinct or refined types are private, or hold themselves.
+# Checks distinct and refined types that are private, or that hold themselves.
 set -e
 . test/helpers.sh
+
+## Private types
 
 # Another module has the declarations $1, and a public Port whose one field has the type $2. It makes
 # one from the number `n` as $3. Comparing those that it makes from 1 and 2 has to build.
@@ -94,6 +96,8 @@ prints 'vlan: baseline absent, reported 7 (exact; default 1)'
 if build_default 0 1; then echo 'A Vlan was built with the default 0'; exit 1; fi
 grep -qF "\`vlan\` can't hold its default, 0." log || { cat log; exit 1; }
 
+## Types that hold themselves
+
 section='type Section = distinct Map<Text, Section>
 data Unit { config: Section }
 fn section(entries: [(Text, Section)]) -> Section { Section(Map.of_pairs(entries)) }'
@@ -150,3 +154,9 @@ Unit is Settings { x as :within(1) }'
 
 build "$tree" 'x: Tree([(1, Tree([(1, Tree([]))]))])' 'x: Tree([(2, Tree([(3, Tree([]))]))])'
 prints 'x[0].1[0].0: baseline 1, reported 3 (±1)'
+
+# What's declared on a type that holds itself has to fit every other value in it.
+refuses_field ':within(2)' 'Tree' 'Tree([])' 'type Tree = distinct List<Tree>'
+refuses_field ':within(2)' 'Tree' 'Tree([])' 'type Tree = distinct List<(Int, Tree, Text)>'
+refuses_field ':spellings(["1"])' 'Tree' 'Tree([])' 'type Tree = distinct List<(Tree, Int)>'
+refuses_list ':any_order' 'Tree' "$no_list" 'type Tree = distinct Map<Text, Tree>'

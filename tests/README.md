@@ -6,10 +6,10 @@
 | One rule, as a caller sees it | The file in this folder that's named for that kind of field, or else in lookalikes.tests, printing.tests or large_records.tests |
 | Any input, against a slow model | models/ |
 | One module of core/ | The .tests file beside that module |
-| What builds, and what a refusal says | A script in ../test/ |
+| What builds, and what a refusal says | ../test/margins.sh, keys.sh, lists.sh, defaults.sh or wrappers.sh |
 | The time that many lookalikes take | ../bench/main.stet, with a line in ../test/speed.sh |
 
-helpers.tests and racks.tests have no tests, only what the others share.
+helpers.tests, racks.tests and ../test/helpers.sh have no tests, only what the others share.
 
 ## The models
 Each is written from the rules alone, and mustn't call the code that it checks.
