@@ -11,6 +11,8 @@ Firewall is Settings { rules as :any_order }
 data Meter<T> { levels: List<T> }
 Meter<T: Settings> is Settings { levels as :any_order_within(2) }
 
+data Bank { meters: List<Meter<Int>> }
+
 data Radio { power: Int, levels: List<Int> }
 Radio is Settings { power as :within(2), levels as :any_order_within(2) }
 
@@ -93,6 +95,10 @@ fn report(name: Str, size: Size) -> List<Drift>? {
       List.filled_by(size, _ => mixer(edit rng, 5)),
       List.filled_by(size, _ => mixer(edit rng, 5)),
     )
+    "small-groups" => compare(
+      Bank { meters: small_meters(edit rng, size) },
+      Bank { meters: small_meters(edit rng, size) },
+    )
     else => none
   }
 }
@@ -154,6 +160,11 @@ fn digits(count: Size) -> List<Int> { List.filled_by(count, i => i % 10) }
 
 fn numbers(edit rng: Rng, count: Size, limit: Size) -> List<Int> {
   List.filled_by(count, _ => rng.below(limit))
+}
+
+// Each has from 2 to 12 levels, which are a group of lookalikes of their own.
+fn small_meters(edit rng: Rng, count: Size) -> List<Meter<Int>> {
+  List.filled_by(count, i => Meter { levels: numbers(edit rng, 2 + i % 11, 30) })
 }
 
 fn modes(edit rng: Rng, count: Size) -> Modes {

@@ -33,9 +33,23 @@ reports radios-same 40000 ''
 
 # Other lists of those kinds. Each sum is of the report that came of comparing every lookalike with
 # all of the other side's, at 2695666. So it also holds the pairing to that, ties included.
+#
+# If a sum fails, compare the report with that of the last commit that passed, here GOOD:
+#
+#   git clone -q . tmp/good && git -C tmp/good checkout -q GOOD
+#   (cd tmp/good && stet build bench/main.stet -o ../bench-good)
+#   stet build bench/main.stet -o tmp/bench
+#   tmp/bench-good NAME SIZE > tmp/good.txt
+#   tmp/bench NAME SIZE | diff tmp/good.txt -
+#
+# Then lower SIZE while they still differ. Unless the bench's input or a rule has changed, more
+# lines mean that the pairing no longer gives the fewest drifts, and as many mean that it leaves
+# fewer unchanged or settles a tie another way. Take a new sum, from `tmp/bench NAME SIZE | cksum`,
+# only if the change was meant.
 while read -r name size sum; do
   run "$name" "$size"
-  test "$(cksum < "$work/report")" = "$sum" || { echo "$name $size gave another report"; exit 1; }
+  test "$(cksum < "$work/report")" = "$sum" ||
+    { echo "$name $size gave another report. test/speed.sh says how to see what changed."; exit 1; }
 done <<'END'
 floats-off 10000 480996083 89633
 levels-apart 10000 2610445105 47
@@ -51,5 +65,6 @@ rules-alike 10000 203900981 938891
 rules-all-gain 10000 203900981 938891
 rules-edited 10000 540340155 118117
 rules-unrelated 10000 471615089 8578741
+small-groups 30000 2661864742 5235620
 words-changed 10000 1755818463 523518
 END
