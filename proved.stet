@@ -3,8 +3,9 @@
 // file.
 
 import ./core/drifts { Drift, drifts_between, has_drifted, is_complete, is_real, part_at }
+import ./core/numbering { unnumbered }
 import ./core/pairing { avoids_lookalikes, inner, is_renumbering, is_right_elsewhere }
-import ./core/values { Default, Part, Step, Tolerance, Value, unnumbered }
+import ./core/values { Default, Part, Step, Tolerance, Value }
 import ./tolerance { Settings, compare, defaults_to, snapshot }
 
 spec fn names(report: [Drift], steps: [Step]) -> Bool {

@@ -9,6 +9,7 @@ must be proved
 
 import type_parts { Array, Optional, Place, Refused, Slice, Unmet }
 import ./core/drifts
+import ./core/numbering
 import ./core/pairing
 import ./core/values
 

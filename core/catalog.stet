@@ -2,8 +2,9 @@
 // numbers are equal, whatever order their entries came in. Pairing then works on each value once,
 // however often it's repeated.
 
+import ./numbering { unnumbered }
 import ./ordering
-import ./values { Part, Shape, Step, unnumbered }
+import ./values { Part, Shape, Step }
 
 pub type Id = Size
 

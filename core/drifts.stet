@@ -72,6 +72,22 @@ pub fn drifts_between(baseline: Part, reported: Part) -> List<Drift> {
   to_drifts(findings_between(baseline, reported))
 }
 
+// Says whether the report would have anything in it, with the entries numbered as they are.
+pub fn has_any_drift(baseline: Part, reported: Part) -> Bool {
+  claim if identical(baseline, reported) { not result }
+
+  if baseline.value is :group(a, expected) and reported.value is :group(b, found) and a == b {
+    if expected.size != found.size { return true }
+    for step, part in found {
+      if has_any_drift(expected.get(step) else return true, part) { return true }
+    }
+
+    return false
+  }
+
+  not matches(baseline.value, reported.value, baseline.tolerance)
+}
+
 // A drift whose path is still being built. That's done from the inside out, so `steps_back` has the
 // last step first, and each level adds its own without copying the rest.
 data Finding { steps_back: List<Step>, baseline: Value, reported: Value, tolerance: Tolerance }

@@ -1,6 +1,7 @@
 // Sorts values from low to high, whatever the order of the unordered groups inside them.
 
-import ./values { Part, Shape, Step, Value, unnumbered }
+import ./numbering { unnumbered }
+import ./values { Part, Shape, Step, Value }
 
 // The positions of `parts`, from that of the lowest value. Equal ones stay in order.
 pub fn low_to_high(parts: [read Part]) -> List<Int> {

@@ -5,20 +5,13 @@
 
 import ./catalog { Catalog }
 import ./distances
-import ./drifts { Drift, covers, drifts_between, has_drifted, is_complete, is_real, part_at }
-import ./matching { matches }
+import ./drifts {
+  Drift, covers, drifts_between, has_any_drift, has_drifted, is_complete, is_real, part_at,
+}
+import ./numbering { has_lookalikes, is_named, numbered_key, repeated_key, unnumbered }
 import ./ordering
 import ./small
-import ./values { Part, Step, unnumbered }
-
-// The step to the entry that's `number`th, from 1, of those whose keys print as `text`.
-pub fn numbered_key(text: Str, number: Int) -> Step {
-  claim if number >= 1 and unnumbered(text) == text { is_named(result, text) }
-
-  :key(if number == 1 { text } else { "{text} #{number}" })
-}
-
-spec fn is_named(step: Step, text: [u8]) -> Bool { step is :key(key) and unnumbered(key) == text }
+import ./values { Part, Step }
 
 // Pairs the lookalike keys, and then lists the drifts.
 pub fn drifts_once_paired(baseline: Part, take reported: Part) -> List<Drift> {
@@ -152,34 +145,6 @@ fn pair_up(baseline: Part, edit reported: Part) {
       }
     }
   }
-}
-
-// Says whether the report would have anything in it, with the entries numbered as they are.
-fn has_any_drift(baseline: Part, reported: Part) -> Bool {
-  claim if identical(baseline, reported) { not result }
-
-  if baseline.value is :group(a, expected) and reported.value is :group(b, found) and a == b {
-    if expected.size != found.size { return true }
-    for step, part in found {
-      if has_any_drift(expected.get(step) else return true, part) { return true }
-    }
-
-    return false
-  }
-
-  not matches(baseline.value, reported.value, baseline.tolerance)
-}
-
-pub fn has_lookalikes(part: Part) -> Bool {
-  part.value is :group(shape, entries)
-    and shape.is_unordered()
-    and entries.any((step, _) => repeated_key(step) is not none)
-}
-
-// The key's text, if this is the second entry to have it.
-fn repeated_key(step: Step) -> Str? {
-  :key(key) = step else return none
-  key.strip_suffix(" #2")
 }
 
 fn renumbered(expected: Map<Step, Part>, take found: Map<Step, Part>) -> Map<Step, Part> {

@@ -3,7 +3,7 @@
 
 import ./assignment { drift_cost }
 import ./matching { matches }
-import ./pairing { has_lookalikes }
+import ./numbering { has_lookalikes }
 import ./values { Part }
 
 // Past this, the search for many is as quick.

@@ -179,9 +179,3 @@ pub fn path_text(steps: [Step]) -> Text {
 
   path
 }
-
-// A key's text, without its number. No key prints with such an ending by itself, as text is quoted.
-pub fn unnumbered(key: [u8]) -> [u8] {
-  at = key.find_last_where(byte => not byte.is_digit()) else return key
-  if at > 0 and key[at - 1] == ' ' and key[at] == '#' { key[..at - 1] } else { key }
-}

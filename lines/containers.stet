@@ -104,7 +104,7 @@ fn add_entry(
   if parts.has(step) and step is :key(text) {
     edit count = counts.get_or_insert(text, 1)
     count += 1
-    step = pairing.numbered_key(text, count)
+    step = numbering.numbered_key(text, count)
     if parts.has(step) { panic("no key prints with a number by itself") }
   }
 
