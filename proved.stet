@@ -4,7 +4,8 @@
 
 import ./core/drifts { Drift, drifts_between, has_drifted, is_complete, is_real, part_at }
 import ./core/numbering { unnumbered }
-import ./core/pairing { avoids_lookalikes, inner, is_renumbering, is_right_elsewhere }
+import ./core/pairing
+import ./core/pairing_spec { avoids_lookalikes, inner, is_renumbering, is_right_elsewhere }
 import ./core/values { Default, Part, Step, Tolerance, Value }
 import ./tolerance { Settings, compare, defaults_to, snapshot }
 

@@ -11,6 +11,7 @@ import type_parts { Array, Optional, Place, Refused, Slice, Unmet }
 import ./core/drifts
 import ./core/numbering
 import ./core/pairing
+import ./core/pairing_spec
 import ./core/values
 
 pub type Tolerance = values.Tolerance
@@ -28,10 +29,10 @@ pub type Part = values.Part
 pub fn compare<R: record of Settings>(baseline: R, reported: R) -> List<Drift> {
   spec found = pairing.paired(snapshot(baseline), snapshot(reported))
 
-  claim pairing.is_renumbering(snapshot(baseline), snapshot(reported), found)
+  claim pairing_spec.is_renumbering(snapshot(baseline), snapshot(reported), found)
   claim every drift in result { drifts.is_real(drift, snapshot(baseline), found) }
   claim drifts.is_complete(result, snapshot(baseline), found)
-  claim pairing.is_right_elsewhere(result, snapshot(baseline), snapshot(reported))
+  claim pairing_spec.is_right_elsewhere(result, snapshot(baseline), snapshot(reported))
   claim if identical(baseline, reported) { result.is_empty() }
 
   pairing.drifts_once_paired(snapshot(baseline), snapshot(reported))
