@@ -1,17 +1,16 @@
 // Entries of a Map, a Set or an unordered list look alike if they go by the same key. A tree
-// numbers such lookalikes as they come. This renumbers the reported ones, so that each meets the
-// baseline's entry that it's most like. Ties are settled by the entries' values, so the order that
-// they came in makes no difference.
+// numbers such lookalikes as they come. This renumbers the reported ones, so that each meets its
+// partner in the baseline, and is proved to lose and alter none of them.
+//
+// Which are partners is left to partners/, where that choice is only tested. Its choice.stet has a
+// map of that folder.
 
-import ./catalog { Catalog }
-import ./distances
 import ./drifts { Drift, drifts_between, has_any_drift, is_complete, is_real }
 import ./numbering { has_lookalikes, is_named, numbered_key, repeated_key, unnumbered }
-import ./ordering
 import ./pairing_spec {
   are_apart, inner, is_renumbering, is_repeated, is_right_elsewhere, keeps_the_rest, may_move,
 }
-import ./small
+import ./partners/choice
 import ./values { Part, Step }
 
 // Pairs the lookalike keys, and then lists the drifts.
@@ -143,12 +142,12 @@ fn add_pairs(
   spec all = new_pairs
   for row, to in take new_pairs {
     invariant every step, was in before { pairs.get(step) == was }
-    invariant every i in 0..row { pairs.get(alike.steps[alike.places[i]]) == all[i] }
+    invariant every i in 0..row { pairs.get(alike.steps[alike.positions[i]]) == all[i] }
     invariant every step, _ in pairs {
-      before.has(step) or any i in 0..row { step == alike.steps[alike.places[i]] }
+      before.has(step) or any i in 0..row { step == alike.steps[alike.positions[i]] }
     }
 
-    pairs[alike.steps[alike.places[row]]] = to
+    pairs[alike.steps[alike.positions[row]]] = to
   }
 }
 
@@ -157,7 +156,7 @@ data Lookalikes {
   steps: List<Step> = [],  // Those that either side has, in the order of their numbers.
   expected: List<read Part> = [],
   found: List<read Part> = [],
-  places: List<Size> = [],  // Where each of `found` is in `steps`.
+  positions: List<Size> = [],  // Where each of `found` is in `steps`.
 }
 
 fn lookalikes(key: Str, expected: Map<Step, Part>, found: Map<Step, Part>) -> Lookalikes {
@@ -165,24 +164,24 @@ fn lookalikes(key: Str, expected: Map<Step, Part>, found: Map<Step, Part>) -> Lo
   require unnumbered(key) == key
   claim result.steps.all_distinct(step => step)
   claim every step in result.steps { is_named(step, key) }
-  claim result.places.size == result.found.size
-  claim every place in result.places {
-    place < result.steps.size and found.has(result.steps[place])
+  claim result.positions.size == result.found.size
+  claim every position in result.positions {
+    position < result.steps.size and found.has(result.steps[position])
   }
 
-  claim result.places.all_distinct(place => place)
-  claim every place, step in result.steps {
-    if found.has(step) { result.places.has(place) }
+  claim result.positions.all_distinct(position => position)
+  claim every position, step in result.steps {
+    if found.has(step) { result.positions.has(position) }
   }
 
   var alike = Lookalikes {}
-  for place in 0..expected.size + found.size {
-    step = numbered_key(key, place + 1)
+  for position in 0..expected.size + found.size {
+    step = numbered_key(key, position + 1)
     if expected.get(step) is some(part) { alike.expected.push(part) }
     if found.get(step) is some(part) {
       alike.found.push(part)
-      alike.places.push(place)
-    } else if alike.expected.size <= place {
+      alike.positions.push(position)
+    } else if alike.expected.size <= position {
       break
     }
 
@@ -198,70 +197,26 @@ fn pairs_for(steps: [Step], expected: [read Part], found: [read Part]) -> List<S
   claim every step in result { steps.has(step) }
   claim if steps.all_distinct(step => step) { result.all_distinct(step => step) }
 
-  best_places(expected, found).map(place => steps[place])
+  checked_positions(expected, found).map(position => steps[position])
 }
 
-// For each of `found`, the position in `expected` of its pair. Those that are left over get the
-// places after the last, from low to high. Nothing here depends on the order that `found` came in.
-fn best_places(expected: [read Part], found: [read Part]) -> List<Int> {
+// The proofs stop here. They know nothing of which partners are chosen, so this checks the one
+// thing that they need: an entry would be lost if two were given one position.
+fn checked_positions(expected: [read Part], found: [read Part]) -> List<Int> {
   claim result.size == found.size
-  claim result.all_distinct(place => place)
+  claim result.all_distinct(position => position)
 
   if found.is_empty() { return [] }
 
-  (expected_order, found_order) = (ordering.low_to_high(expected), ordering.low_to_high(found))
-  (baseline, unit) = (in_order(expected, expected_order), in_order(found, found_order))
-  var places = List<Int?>.filled(found.size, none)
-  if unit.size < baseline.size {
-    for i, j in partners(unit, baseline) { places[found_order[i]] = expected_order[j] }
-  } else {
-    for i, j in partners(baseline, unit) { places[found_order[j]] = expected_order[i] }
-  }
-
-  for rank, row in found_order.filter(row => places[row] is none) {
-    places[row] = expected.size + rank
-  }
-
-  // The search isn't proved, and an entry would be lost if it gave two of them one place.
+  chosen = choice.best_positions(expected, found)
   var checked = List<Int>(), is_taken = List.filled(max(expected.size, found.size), false)
   for row in 0..found.size {
-    invariant every place in checked { 0 <= place < is_taken.size and is_taken[place] }
+    invariant every position in checked { 0 <= position < is_taken.size and is_taken[position] }
 
-    place = places[row] else panic("each entry is paired or left over")
-    if replace(edit is_taken[place], true) { panic("each place goes to just one entry") }
-    checked.push(place)
+    position = chosen[row] else panic("each entry is paired or left over")
+    if replace(edit is_taken[position], true) { panic("each position goes to just one entry") }
+    checked.push(position)
   }
 
   checked
-}
-
-fn in_order(parts: [read Part], positions: [Int]) -> List<read Part> {
-  from parts
-
-  var ordered = List<read Part>()
-  for position in positions { ordered.push(parts[position]) }
-  ordered
-}
-
-// For each of `few`, the position of its pair in `many`. Both are sorted from low to high.
-fn partners(few: [read Part], many: [read Part]) -> List<Size> {
-  // Sorting is often enough, and then there's no need to compare each entry with all the others.
-  in_order = List<Size>.filled_by(few.size, position => position)
-  is_plainly_enough = if few.size == many.size {
-    not in_order.any(i => has_any_drift(few[i], many[i]))
-  } else {
-    in_order.all(i => few[i].value == many[i].value)
-  }
-
-  if is_plainly_enough { return in_order }
-  if small.best_partners(few, many) is some(found) { return found }
-
-  // Sorting may still be enough, once the lookalikes inside them are paired.
-  var catalog = Catalog.new()
-  (rows, columns) = (catalog.add(few), catalog.add(many))
-  is_report_empty =
-    few.size == many.size and in_order.all(i => distances.drifts(catalog, rows[i], columns[i]) == 0)
-  if is_report_empty or rows == columns[..few.size] { return in_order }
-
-  distances.best_partners(catalog, rows, columns)
 }

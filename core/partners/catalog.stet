@@ -2,9 +2,9 @@
 // numbers are equal, whatever order their entries came in. Pairing then works on each value once,
 // however often it's repeated.
 
-import ./numbering { unnumbered }
+import /core/numbering { unnumbered }
+import /core/values { Part, Shape, Step }
 import ./ordering
-import ./values { Part, Shape, Step }
 
 pub type Id = Size
 

@@ -2,10 +2,10 @@
 // It visits each pair of places once, as anything more would double the work at each level.
 
 import graph
+import /core/matching { matches }
 import ./assignment { Sides }
 import ./catalog { Bag, Catalog, Group, Id, Item, items_of }
 import ./index { Index }
-import ./matching { matches }
 
 pub fn drifts(catalog: Catalog, a: Id, b: Id) -> Int {
   if a == b { return 0 }
@@ -47,7 +47,7 @@ fn bag_drifts(catalog: Catalog, a: Bag, b: Bag) -> Int {
   }
 
   if many.size <= small_bag {
-    return plain_drifts(catalog, few, many) + many.size - few.size
+    return small_bag_drifts(catalog, few, many) + many.size - few.size
   }
 
   var others = Index.new(many.items.map(item => item.id))
@@ -62,7 +62,7 @@ fn bag_drifts(catalog: Catalog, a: Bag, b: Bag) -> Int {
 // Up to this size, weighing every pair is quicker than finding which ones matter.
 const small_bag = 16
 
-fn plain_drifts(catalog: Catalog, few: Bag, many: Bag) -> Int {
+fn small_bag_drifts(catalog: Catalog, few: Bag, many: Bag) -> Int {
   var cells = List<u32>()
   cells.reserve(few.size * many.size)
   for x in few.items {
@@ -102,8 +102,8 @@ fn most_matches(catalog: Catalog, a: [Item], b: [Item]) -> Int {
   total
 }
 
-// For each of `few`, the position of its pair in `many`. Both are sorted from low to high.
-pub fn best_partners(catalog: Catalog, few: [Id], many: [Id]) -> List<Size> {
+// For each of `few`, the position of its partner in `many`. Both are sorted from low to high.
+pub fn search_for_partners(catalog: Catalog, few: [Id], many: [Id]) -> List<Size> {
   (rows, columns) = (items_of(few), items_of(many))
   var others = Index.new(columns.map(column => column.id))
   assignment.lowest_of_best(

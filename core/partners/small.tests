@@ -37,5 +37,5 @@ test "a few lookalikes get the pairs that the search for many would give them" (
   b = draw_ports(edit rng, size + rng.below(2) * rng.below(8), spread)
   (few, many) = (sorted(a), sorted(b))
   (rows, columns) = (catalog.add(few), catalog.add(many))
-  expect best_partners(few, many) == distances.best_partners(catalog, rows, columns)
+  expect weigh_every_pair(few, many) == distances.search_for_partners(catalog, rows, columns)
 }

@@ -1,17 +1,17 @@
 // Pairs a few lookalikes by weighing every pair. A record may have thousands of such groups, and a
 // catalog and a search would take longer to set up for each than this takes.
 
+import /core/matching { matches }
+import /core/numbering { has_lookalikes }
+import /core/values { Part }
 import ./assignment { drift_cost }
-import ./matching { matches }
-import ./numbering { has_lookalikes }
-import ./values { Part }
 
 // Past this, the search for many is as quick.
 const most_rows = 12
 
-// For each of `few`, the position of its pair in `many`. Both are sorted from low to high. Returns
-// none if there are too many, or if they have lookalikes inside them.
-pub fn best_partners(few: [read Part], many: [read Part]) -> List<Size>? {
+// For each of `few`, the position of its partner in `many`. Both are sorted from low to high.
+// Returns none if there are too many, or if they have lookalikes inside them.
+pub fn weigh_every_pair(few: [read Part], many: [read Part]) -> List<Size>? {
   if few.size > most_rows { return none }
 
   // A pairing's positions are the last digits of its total, in this base, so they settle ties.
