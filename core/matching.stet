@@ -31,7 +31,7 @@ spec fn is_close(baseline: Value, reported: Value, tolerance: Tolerance) -> Bool
   }
 }
 
-// Pairing calls this for every two lookalikes, and is slower unless it and `are_close` are inlined.
+// This is in pairing's innermost loops, so it and `are_close` are inlined.
 pub inline fn matches(baseline: Value, reported: Value, tolerance: Tolerance) -> Bool {
   claim result == is_match(baseline, reported, tolerance)
 

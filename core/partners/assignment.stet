@@ -116,8 +116,8 @@ fn Solution.reprice(edit self, sides: Sides, waiting: [Size], drifts_of: fn(Size
 
   for row in waiting { @follow(row, 0, sides, drifts_of, edit chains) }
   while chains.queue.pop((a, b) => a.0 < b.0) is some((added, column)) and added < chains.least {
-    for i in 0..@seating.holders[column].size {
-      @follow(@seating.holders[column].key_at(i), added, sides, drifts_of, edit chains)
+    for i in 0..@seating.occupants[column].size {
+      @follow(@seating.occupants[column].key_at(i), added, sides, drifts_of, edit chains)
     }
   }
 

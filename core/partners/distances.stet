@@ -1,5 +1,5 @@
 // Counts the drifts between two values in a catalog, once the lookalikes inside them are paired.
-// It visits each pair of places once, as anything more would double the work at each level.
+// It visits each pair of values once, as anything more would double the work at each level.
 
 import graph
 import /core/matching { matches }
@@ -13,7 +13,7 @@ pub fn drifts(catalog: Catalog, a: Id, b: Id) -> Int {
   // allow(may-not-terminate): each call that leads back here goes a level down one of the values.
   match (catalog.nodes[a], catalog.nodes[b]) {
     (:single(x), :single(y)) => Int(not matches(x.value, y.value, x.tolerance))
-    (:group(x), :group(y)) if x.shape == y.shape => group_drifts(catalog, x, y)
+    (:group(x), :group(y)) if x.trail == y.trail => group_drifts(catalog, x, y)
     (:bag(x), :bag(y)) => bag_drifts(catalog, x, y)
     (:bag(x), _) => drifts_from_nearest(catalog, x, b)
     (_, :bag(y)) => drifts_from_nearest(catalog, y, a)
@@ -21,12 +21,12 @@ pub fn drifts(catalog: Catalog, a: Id, b: Id) -> Int {
   }
 }
 
-// Each entry is a drift, unless the other side has its place.
+// Each entry is a drift, unless the other side has something on its trail.
 fn group_drifts(catalog: Catalog, a: Group, b: Group) -> Int {
   var total = a.size + b.size, next = 0
   for x in a.slots {
-    while next < b.slots.size and b.slots[next].place < x.place { next += 1 }
-    if b.slots.get(next) is some(y) and y.place == x.place {
+    while next < b.slots.size and b.slots[next].trail < x.trail { next += 1 }
+    if b.slots.get(next) is some(y) and y.trail == x.trail {
       total += drifts(catalog, x.id, y.id) - x.size - y.size
     }
   }

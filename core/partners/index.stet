@@ -1,7 +1,7 @@
 // Counts the drifts between one value and each of many others at once. It goes through just the
-// others that share each of the one's places, and weighs each different value there only once.
+// others that share each of the one's trails, and weighs each different value there only once.
 
-import ./catalog { Catalog, Id, Place }
+import ./catalog { Catalog, Id, Trail }
 import ./distances
 
 // Laying the values out takes about as long as this many passes over them, and often there's just
@@ -20,17 +20,18 @@ type Layout =
 
 // The values that are groups, taken apart.
 data Split {
-  shapes: List<u32>,  // For each value, its shape and its size, if it's a group.
+  trails: List<u32>,  // For each value, its trail and its size, if it's a group.
   sizes: List<u32>,
   bags: List<u32>,  // The positions of those that are bags.
-  places: Map<Place, Holders>,
+  postings: Map<Trail, Postings>,
 }
 
-// The groups that have something in one place.
-data Holders { entries: List<Holder>, inside: Index }
-data Holder { position: u32, inside_at: u32, size: u32 }
+// The groups that have something on one trail, and an index of the different values that they have
+// there. A posting gives a group's position, and that of its value in `inside`.
+data Postings { entries: List<Posting>, inside: Index }
+data Posting { position: u32, inside_at: u32, size: u32 }
 
-const no_shape = u32.max_value()
+const no_trail = u32.max_value()
 
 pub fn Index.new(take ids: List<Id>) -> Index { Index { ids } }
 
@@ -59,23 +60,23 @@ fn layout_of(catalog: Catalog, ids: [Id]) -> Layout {
   }
 
   var split = Split {
-    shapes: List.filled(ids.size, no_shape),
+    trails: List.filled(ids.size, no_trail),
     sizes: List.filled(ids.size, 0),
     bags: [],
-    places: Map(),
+    postings: Map(),
   }
 
   var inside_positions = Map<Id, u32>()
   for position, id in ids {
     if catalog.nodes[id] is :bag(_) { split.bags.push(u32(position)) }
     :group(group) = catalog.nodes[id] else continue
-    (split.shapes[position], split.sizes[position]) = (u32(group.shape), u32(group.size))
+    (split.trails[position], split.sizes[position]) = (u32(group.trail), u32(group.size))
     for slot in group.slots {
-      edit holders =
-        split.places.get_or_insert(slot.place, Holders { entries: [], inside: Index.new([]) })
-      inside_at = inside_positions.get_or_insert(slot.id, u32(holders.inside.ids.size))
-      if inside_at == holders.inside.ids.size { holders.inside.ids.push(slot.id) }
-      holders.entries.push(Holder { position: u32(position), inside_at, size: u32(slot.size) })
+      edit postings =
+        split.postings.get_or_insert(slot.trail, Postings { entries: [], inside: Index.new([]) })
+      inside_at = inside_positions.get_or_insert(slot.id, u32(postings.inside.ids.size))
+      if inside_at == postings.inside.ids.size { postings.inside.ids.push(slot.id) }
+      postings.entries.push(Posting { position: u32(position), inside_at, size: u32(slot.size) })
     }
   }
 
@@ -93,27 +94,27 @@ fn ranked_drifts(catalog: Catalog, id: Id, ids: [Id], order: [u32]) -> List<u32>
   drifts
 }
 
-// Each entry of two groups is a drift, unless the other has its place.
+// Each entry of two groups is a drift, unless the other has something on its trail.
 fn Split.drifts_from(edit self, catalog: Catalog, id: Id, ids: [Id]) -> List<u32> {
   :group(group) = catalog.nodes[id] else panic("only a group is split")
-  (shape, size) = (u32(group.shape), u32(group.size))
+  (trail, size) = (u32(group.trail), u32(group.size))
   var drifts =
-    List<u32>.filled_by(ids.size, at => if @shapes[at] == shape { size + @sizes[at] } else { 1 })
+    List<u32>.filled_by(ids.size, at => if @trails[at] == trail { size + @sizes[at] } else { 1 })
   for at in @bags { drifts[at] = u32(distances.drifts(catalog, id, ids[at])) }
 
   // Where all of the others have one value, it adds the same to each.
   var for_each = 0
   for slot in group.slots {
-    edit holders = @places.get(slot.place) else continue
-    inside = holders.inside.drifts_from(catalog, slot.id)
-    if inside is [only] and holders.entries.size == ids.size {
-      for_each += Int(only) - holders.entries[0].size - slot.size
+    edit postings = @postings.get(slot.trail) else continue
+    inside = postings.inside.drifts_from(catalog, slot.id)
+    if inside is [only] and postings.entries.size == ids.size {
+      for_each += Int(only) - postings.entries[0].size - slot.size
       continue
     }
 
-    for holder in holders.entries {
-      edit count = drifts[holder.position]
-      count = count + inside[holder.inside_at] - holder.size - u32(slot.size)
+    for posting in postings.entries {
+      edit count = drifts[posting.position]
+      count = count + inside[posting.inside_at] - posting.size - u32(slot.size)
     }
   }
 

@@ -25,14 +25,16 @@ fn sort_key(value: Value) -> List<u8> {
   key
 }
 
-// Adds the same bytes for a value that isn't a group. They're equal just if it's unchanged.
-pub fn add_single(value: Value, edit key: List<u8>) {
-  var own_orders = List<u8>()
-  add_value(value, edit key, edit own_orders)
+fn add_value(value: Value, edit key: List<u8>, edit own_orders: List<u8>) {
+  add_head(value, edit key)
+  if value is :group(shape, parts) { add_parts(shape, parts, edit key, edit own_orders) }
 }
 
-fn add_value(value: Value, edit key: List<u8>, edit own_orders: List<u8>) {
-  // Two values in one place have one type, so all that are present can share a first byte.
+// Adds the bytes that come before any parts. For a value that isn't a group that's all of them, and
+// they're equal just if it's unchanged.
+pub inline fn add_head(value: Value, edit key: List<u8>) {
+  // Two values that are sorted together have one type, so all that are present can share a first
+  // byte.
   key.push(if value is :missing | :absent { 0 } else if value is :holds_absent(_) { 1 } else { 2 })
   match value {
     :missing | :absent => {}
@@ -45,7 +47,7 @@ fn add_value(value: Value, edit key: List<u8>, edit own_orders: List<u8>) {
     :flag(is_set) => key.push(if is_set { 1 } else { 0 })
     :duration(duration) => add_number(duration.micros(), edit key)
     :moment(moment) => add_number(moment.micros(), edit key)
-    :group(shape, parts) => add_group(shape, parts, edit key, edit own_orders)
+    :group(shape, _) => if shape is :case(name) { add_text(name, edit key) }
   }
 }
 
@@ -72,8 +74,7 @@ fn add_text(text: [u8], edit key: List<u8>) {
 
 // Each part has a 1 before it and the last has a 0 after it, so a list sorts before a longer one
 // that begins the same way.
-fn add_group(shape: Shape, parts: Map<Step, Part>, edit key: List<u8>, edit own_orders: List<u8>) {
-  if shape is :case(name) { add_text(name, edit key) }
+fn add_parts(shape: Shape, parts: Map<Step, Part>, edit key: List<u8>, edit own_orders: List<u8>) {
   if shape.is_unordered() {
     var entries = List<(List<u8>, Int)>()
     for step, part in parts {

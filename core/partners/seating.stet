@@ -23,16 +23,16 @@ fn lowest_column(at: Size, bits: u64) -> Size { 64 * at + bits.trailing_zeros() 
 
 // There's one more row after the real ones, which holds the seats that are free.
 pub type Seating {
-  waiting: List<Size>,                    // For each row, how many of it have no seat.
-  seats: List<Map<Size, Size>>,           // For each row, how many it has in each column.
-  pub readonly holders: List<Set<Size>>,  // For each column, the rows that have any.
+  waiting: List<Size>,                      // For each row, how many of it have no seat.
+  seats: List<Map<Size, Size>>,             // For each row, how many it has in each column.
+  pub readonly occupants: List<Set<Size>>,  // For each column, the rows that have any.
 }
 
 pub fn Seating.new(rows: [Size], columns: [Size]) -> Seating {
   var seating = Seating {
     waiting: rows,
     seats: List.filled(rows.size + 1, Map()),
-    holders: List.filled(columns.size, Set()),
+    occupants: List.filled(columns.size, Set()),
   }
 
   seating.seats[rows.size].reserve(columns.size)
@@ -44,7 +44,7 @@ pub fn Seating.waiting_rows(self) -> List<Size> {
   List<Size>.filled_by(@waiting.size, row => row).filter(row => @waiting[row] > 0)
 }
 
-pub fn Seating.has_room(self, column: Size) -> Bool { @holders[column].has(@free_row()) }
+pub fn Seating.has_room(self, column: Size) -> Bool { @occupants[column].has(@free_row()) }
 
 // Seats as many of a row as there's room for in one column.
 pub fn Seating.seat(edit self, row: Size, column: Size) {
@@ -106,8 +106,8 @@ fn Seating.settle_in(
       search.drop_goal(column)
     }
 
-    if @holders[column].is_empty() { search.close(column) }
-    if @seats[row].is_empty() or @holders[column].is_empty() { return total }
+    if @occupants[column].is_empty() { search.close(column) }
+    if @seats[row].is_empty() or @occupants[column].is_empty() { return total }
 
     zone = search.zones[@seats[row].key_at(0)]
     if search.zones[column] != zone { return total }
@@ -144,10 +144,10 @@ fn Seating.add(edit self, row: Size, column: Size, count: Int) {
   total = (@seats[row].get(column) else 0) + count
   if total == 0 {
     @seats[row].swap_remove(column)
-    @holders[column].swap_remove(row)
+    @occupants[column].swap_remove(row)
   } else {
     @seats[row][column] = total
-    @holders[column].add(row)
+    @occupants[column].add(row)
   }
 }
 
@@ -175,7 +175,7 @@ type Search {
 }
 
 fn Search.new(seating: Seating) -> Search {
-  (rows, columns) = (seating.seats.size, seating.holders.size)
+  (rows, columns) = (seating.seats.size, seating.occupants.size)
   Search {
     open: List.filled(columns.ceil_div(64), u64.max_value()),
     goals: List.filled(columns.ceil_div(64), 0),
@@ -213,13 +213,13 @@ fn Search.start(edit self, row: Size, zone: Size) {
   @untried.extend(@open)
 }
 
-// Asks the holders of each column that's reached to move, until one can move to a goal.
+// Asks the occupants of each column that's reached to move, until one can move to a goal.
 fn Search.go_on(edit self, seating: Seating, choices: [Choices]) -> Size? {
   var next = 0
   while next < @reached.size {
     column = @reached[next]
     next += 1
-    for row in seating.holders[column] {
+    for row in seating.occupants[column] {
       if replace(edit @asked_in[row], @number) != @number {
         @origins[row] = column
         if @try_choices(row, choices) is some(end) { return end }

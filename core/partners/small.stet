@@ -9,8 +9,13 @@ import ./assignment { drift_cost }
 // Past this, the search for many is as quick.
 const most_rows = 12
 
+// No pair may cost more than this. `cheapest` adds up as many as `most_rows` costs in a price, and
+// takes two prices from a cost, so this leaves seven of an i128's bits spare for that.
+const most_cost: i128 = 1 << 120
+
 // For each of `few`, the position of its partner in `many`. Both are sorted from low to high.
-// Returns none if there are too many, or if they have lookalikes inside them.
+// Returns none if there are too many, if a total might overflow, or if they have lookalikes inside
+// them.
 pub fn weigh_every_pair(few: [read Part], many: [read Part]) -> List<Size>? {
   if few.size > most_rows { return none }
 
@@ -19,8 +24,8 @@ pub fn weigh_every_pair(few: [read Part], many: [read Part]) -> List<Size>? {
   var digits: i128 = 1
   for _ in few { digits = try digits.checked_mul(base) }
 
-  // With more drifts than this in a pair, a total might not fit.
-  most = (1 << 120) / digits / drift_cost(few.size) - 1
+  // With more drifts than this in a pair, its cost might be over `most_cost`.
+  most = most_cost / digits / drift_cost(few.size) - 1
 
   var costs = List<i128>(), digit = digits
   costs.reserve(few.size * many.size)
@@ -67,7 +72,7 @@ fn Distance.add(edit self, baseline: Part, reported: Part) -> Bool {
 
 // What the Hungarian method keeps for a column, as it seats one row after another.
 data Column {
-  holder: Size,
+  occupant: Size,
   price: i128 = 0,
   offer: i128 = 0,
   before: Size = 0,
@@ -76,18 +81,19 @@ data Column {
 
 // For each row, its column in the cheapest way. `costs` has one row after another.
 fn cheapest(costs: [i128], rows: Size, size: Size) -> List<Size> {
-  // A free column's holder is `rows`. There's one more column at the end, where each row starts.
-  var columns = List.filled(size + 1, Column { holder: rows }), prices = List.filled(rows, i128(0))
+  // A free column's occupant is `rows`. There's one more column at the end, where each row starts.
+  var columns = List.filled(size + 1, Column { occupant: rows })
+  var prices = List.filled(rows, i128(0))
   for new_row in 0..rows {
     for edit column in columns {
       (column.offer, column.is_reached) = (i128.max_value(), false)
     }
 
-    columns[size].holder = new_row
+    columns[size].occupant = new_row
     var at: Size = size
-    while columns[at].holder != rows {
+    while columns[at].occupant != rows {
       columns[at].is_reached = true
-      row = columns[at].holder
+      row = columns[at].occupant
       var nearest: Size = size, rise = i128.max_value()
       for i, edit column in columns[..size] {
         if column.is_reached { continue }
@@ -98,7 +104,7 @@ fn cheapest(costs: [i128], rows: Size, size: Size) -> List<Size> {
 
       for edit column in columns {
         if column.is_reached {
-          prices[column.holder] += rise
+          prices[column.occupant] += rise
           column.price -= rise
         } else {
           column.offer -= rise
@@ -109,14 +115,14 @@ fn cheapest(costs: [i128], rows: Size, size: Size) -> List<Size> {
     }
 
     while at != size {
-      columns[at].holder = columns[columns[at].before].holder
+      columns[at].occupant = columns[columns[at].before].occupant
       at = columns[at].before
     }
   }
 
   var seats = List<Size>.filled(rows, 0)
   for i, column in columns[..size] {
-    if column.holder != rows { seats[column.holder] = i }
+    if column.occupant != rows { seats[column.occupant] = i }
   }
 
   seats
