@@ -2,8 +2,8 @@
 // are equal, whatever order their entries came in. Pairing then works on each value once, however
 // often it's repeated.
 
-import /core/numbering { unnumbered }
-import /core/values { Part, Shape, Step }
+import ../numbering { unnumbered }
+import ../values { Part, Shape, Step }
 import ./ordering
 
 pub type Id = Size

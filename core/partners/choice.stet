@@ -30,8 +30,8 @@
 // - Step b uses the graph library's. Without it, `mixers-unrelated 1000` takes three times as long,
 //   and with `cheapest` in its place, a quarter longer.
 
-import /core/drifts { has_any_drift }
-import /core/values { Part }
+import ../drifts { has_any_drift }
+import ../values { Part }
 import ./catalog { Catalog }
 import ./distances
 import ./ordering

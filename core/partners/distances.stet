@@ -2,7 +2,7 @@
 // It visits each pair of values once, as anything more would double the work at each level.
 
 import graph
-import /core/matching { matches }
+import ../matching { matches }
 import ./assignment { Sides }
 import ./catalog { Bag, Catalog, Group, Id, Item, items_of }
 import ./index { Index }

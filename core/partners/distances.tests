@@ -1,5 +1,5 @@
 import random { Rng }
-import /core/values { Part, Step, Tolerance, Value }
+import ../values { Part, Step, Tolerance, Value }
 
 fn bag(items: [Value], tolerance: Tolerance) -> Part {
   var parts = Map<Step, Part>()

@@ -1,7 +1,7 @@
 // Sorts values from low to high, whatever the order of the unordered groups inside them.
 
-import /core/numbering { unnumbered }
-import /core/values { Part, Shape, Step, Value }
+import ../numbering { unnumbered }
+import ../values { Part, Shape, Step, Value }
 
 // The positions of `parts`, from that of the lowest value. Equal ones stay in order.
 pub fn low_to_high(parts: [read Part]) -> List<Int> {

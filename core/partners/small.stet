@@ -1,9 +1,9 @@
 // Pairs a few lookalikes by weighing every pair. A record may have thousands of such groups, and a
 // catalog and a search would take longer to set up for each than this takes.
 
-import /core/matching { matches }
-import /core/numbering { has_lookalikes }
-import /core/values { Part }
+import ../matching { matches }
+import ../numbering { has_lookalikes }
+import ../values { Part }
 import ./assignment { drift_cost }
 
 // Past this, the search for many is as quick.
