@@ -3,7 +3,8 @@
 
 pub module
 
-part lines/scalars, lines/shapes, lines/containers, lines/unordered, lines/fitting, lines/defaults
+part lines/scalars, lines/shapes, lines/containers, lines/unordered
+part lines/searches, lines/refusals, lines/defaults
 
 must be proved
 

@@ -1,23 +1,8 @@
-// Refuses to build a program that declares a default which its field could never hold.
+// Makes a field's value from its default, to find out whether the field could ever hold that.
 
 part of tolerance
 
 internal type Misfit = not_single | not_a(Text) | ruled_out | prints_as(Text)
-
-fn check_default<T: Settings>(field: Field, declared: Defaulted) {
-  if declared.tolerance is :defaulted(_) { field.refuse("has two defaults") }
-  if not T.is_optional() { field.refuse("has a default, but it isn't optional") }
-
-  default = declared.as_value() else Value.missing
-  _ = T.from_default(declared.default) catch misfit {
-    field.refuse(match misfit {
-      :not_single => "has a default, but it doesn't hold an integer, a text or a Bool"
-      :not_a(kind) => "holds {kind}, but its default isn't one"
-      :ruled_out => "can't hold its default, {default}"
-      :prints_as(text) => "has the default {default}, which has to be written as {Value.text(text)}"
-    })
-  }
-}
 
 // Builds a wrapper around a default. It's apart from Settings so that a record only has to lend its
 // fields for reading. Whoever asks this of a wrapper has to be able to name it. So Settings doesn't

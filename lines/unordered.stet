@@ -52,14 +52,3 @@ fn exact_items<T: Settings>(items: [T]) -> Value {
 }
 
 const is_map_or_set<T: Settings>: Bool = find_map_or_set<T>()
-
-fn find_map_or_set<T: Settings>() -> Bool {
-  var seen = Set<Text>()
-  T.leads_to_map_or_set(edit seen)
-}
-
-fn wraps_map_or_set<W: wrapper of Settings>(edit seen: Set<Text>) -> Bool {
-  if not seen.add(W.facts.full_name) { return false }
-  for _part<F> in W { return F.leads_to_map_or_set(edit seen) }
-  panic("a wrapper has one part")
-}

@@ -63,3 +63,7 @@ refuses_field ':spellings(["1"])' 'Map<Text, Int>' 'Map()'
 refuses 'type Mode = x(Int, Text) | y
 Mode is Settings { x as :within(2) }
 data Unit { mode: Mode }' 'mode: :y' "$margin"
+
+# A skipped field doesn't shift what the later ones declare.
+refuses 'data Unit { serial: Int, n: Int, x: Text }
+Unit is Settings { skip serial; n as :within(2), x as :within(2) }' 'serial: 1, n: 1, x: ""' "$margin"

@@ -1,5 +1,6 @@
 // Refuses to build a program that declares a tolerance where it can't apply, such as a margin on
 // text or in a Map's key. That field would otherwise be compared exactly, and nothing would say so.
+// Every refusal's words are here, and searches.stet finds out what they rest on.
 
 part of tolerance
 
@@ -7,9 +8,6 @@ part of tolerance
 const are_fields_checked<R: record of Settings>: Bool = check_fields<R>()
 const are_cases_checked<V: variant of Settings>: Bool = check_cases<V>()
 const is_key_checked<K: Settings>: Bool = check_key<K>()
-
-// A record's field or a variant's case, and what it declares.
-internal data Field { name: Text, at: Place, declared: Tolerance }
 
 fn Field.refuse(self, problem: Str) { fail Refused { message: "`{@name}` {problem}.", at: @at } }
 
@@ -19,16 +17,16 @@ fn Field.refuse_no_list(self) {
 }
 
 fn check_fields<R: record of Settings>() -> Bool {
-  for part<F> in R {
-    check_fit<F>(Field { name: part.name, at: part.place, declared: part.note else :exact })
-  }
+  fields = fields_of<R>()
+  for part<F> in R { check_fit<F>(fields[part.index]) }
 
   true
 }
 
 fn check_cases<V: variant of Settings>() -> Bool {
+  cases = cases_of<V>()
   for case in V {
-    field = Field { name: case.name, at: case.place, declared: case.note else :exact }
+    field = cases[case.index]
 
     // A case that holds nothing is like a Bool, which can only be exact.
     if case.size == 0 { check_fit<Bool>(field) }
@@ -41,6 +39,21 @@ fn check_cases<V: variant of Settings>() -> Bool {
 fn check_fit<T: Settings>(field: Field) {
   if field.declared is :defaulted(declared) { check_default<T>(field, declared) }
   check_tolerance<T>(Field { ..field, declared: field.declared.without_default() })
+}
+
+fn check_default<T: Settings>(field: Field, declared: Defaulted) {
+  if declared.tolerance is :defaulted(_) { field.refuse("has two defaults") }
+  if not T.is_optional() { field.refuse("has a default, but it isn't optional") }
+
+  default = declared.as_value() else Value.missing
+  _ = T.from_default(declared.default) catch misfit {
+    field.refuse(match misfit {
+      :not_single => "has a default, but it doesn't hold an integer, a text or a Bool"
+      :not_a(kind) => "holds {kind}, but its default isn't one"
+      :ruled_out => "can't hold its default, {default}"
+      :prints_as(text) => "has the default {default}, which has to be written as {Value.text(text)}"
+    })
+  }
 }
 
 fn check_tolerance<T: Settings>(field: Field) {
@@ -93,19 +106,16 @@ fn check_name_fields<R: record of Settings>(list: Field, names: [Text]) {
 }
 
 fn name_problem<R: record of Settings>(name: Str) -> Text? {
+  fields = fields_of<R>()
   for part<F> in R {
     if part.name == name {
       var seen = Set<Text>()
-      field = Field { name: part.name, at: part.place, declared: part.note else :exact }
-      return "has {try leeway_in<F>(field, edit seen)}"
+      return "has {try leeway_in<F>(fields[part.index], edit seen)}"
     }
   }
 
   if R.facts.skipped.has(name) { "is skipped" } else { "isn't a field of its items" }
 }
-
-// What lets two values match though they don't print alike.
-internal type Leeway = declared(Field) | map | set
 
 Leeway is Shown {
   fn text(self) -> Text {
@@ -120,59 +130,4 @@ Leeway is Shown {
       }
     }
   }
-}
-
-fn leeway_in<T: Settings>(field: Field, edit seen: Set<Text>) -> Leeway? {
-  if field.declared is :exact { T.find_leeway(edit seen) } else { :declared(field) }
-}
-
-fn leeway_in_wrapper<W: wrapper of Settings>(edit seen: Set<Text>) -> Leeway? {
-  if not seen.add(W.facts.full_name) { return none }
-  for _part<F> in W { return F.find_leeway(edit seen) }
-  panic("a wrapper has one part")
-}
-
-fn leeway_in_fields<R: record of Settings>(edit seen: Set<Text>) -> Leeway? {
-  if not seen.add(R.facts.full_name) { return none }
-  for part<F> in R {
-    field = Field { name: part.name, at: part.place, declared: part.note else :exact }
-    if leeway_in<F>(field, edit seen) is some(found) { return found }
-  }
-
-  none
-}
-
-fn leeway_in_cases<V: variant of Settings>(edit seen: Set<Text>) -> Leeway? {
-  if not seen.add(V.facts.full_name) { return none }
-  for case in V {
-    field = Field { name: case.name, at: case.place, declared: case.note else :exact }
-    for _part<F> in case {
-      if leeway_in<F>(field, edit seen) is some(found) { return found }
-    }
-  }
-
-  none
-}
-
-fn contents_of<T: Settings>() -> Contents? {
-  var seen = Set<Text>()
-  T.contents(edit seen)
-}
-
-fn wrapped_contents<W: wrapper of Settings>(edit seen: Set<Text>) -> Contents? {
-  if not seen.add(W.facts.full_name) { return none }
-  for _part<F> in W { return F.contents(edit seen) }
-  panic("a wrapper has one part")
-}
-
-// A tuple takes a tolerance if all of its parts do. Any other record's fields have their own.
-fn record_contents<R: record of Settings>(edit seen: Set<Text>) -> Contents? {
-  if not R.facts.is_tuple or R.facts.size == 0 { return :other }
-
-  var kinds = Set<Contents>()
-  for _part<F> in R {
-    if F.contents(edit seen) is some(kind) { _ = kinds.add(kind) }
-  }
-
-  if kinds.size > 1 { :other } else { kinds.keys().first() }
 }
