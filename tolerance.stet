@@ -50,10 +50,12 @@ pub fn defaults_to(value: any Settings, take tolerance: Tolerance = :exact) -> T
 pub trait Settings: Wrapped reads {
   note Tolerance
 
-  // What the values in this type are, or none if it only leads to types in `seen`, which names
-  // those that were searched already. That's needed in each search below, since a type may hold
+  // What kind of type this is. `seen` names those that were searched already, since a type may hold
   // itself.
-  internal contents(edit _seen: Set<Text>) -> Contents? uses nothing { :other }
+  internal outline(edit _seen: Set<Text>) -> Outline uses nothing { :other }
+
+  // Finds something inside this type that unfits it for a Map's key or an item's name.
+  internal find_leeway(edit _seen: Set<Text>) -> Leeway? uses nothing { none }
 
   // `tolerance` is that of the field that holds the value, which a list passes on to its items.
   internal to_value(self, tolerance: Tolerance) -> Value uses nothing
@@ -61,25 +63,6 @@ pub trait Settings: Wrapped reads {
   // The value without each part that may stray or be in another order, at any depth. Two values can
   // match only if what's left of them is the same.
   internal exact_parts(self) -> Value uses nothing { @to_value(:exact) }
-
-  // True of a Map or a Set, and of an optional or a wrapper that holds one.
-  internal leads_to_map_or_set(edit _seen: Set<Text>) -> Bool uses nothing { false }
-
-  // Finds something inside this type that unfits it for a Map's key or an item's name.
-  internal find_leeway(edit _seen: Set<Text>) -> Leeway? uses nothing { none }
-
-  // Stops the build unless `field`, which has this type and says how to match a list, reaches one.
-  internal check_list(field: Field, edit _seen: Set<Text>) fails Refused uses nothing {
-    field.refuse_no_list()
-  }
-
-  // Stops the build unless the items of `list`, which have this type, can go by the fields `names`.
-  internal check_names(list: Field, _names: [Text]) fails Refused uses nothing {
-    list.refuse(not_records)
-  }
-
-  // True of an optional, and of a wrapper that holds one.
-  internal is_optional() -> Bool uses nothing { false }
 
   // Makes a value of the default, so that the type's own range and `where` are what decide.
   internal from_default(_default: Default?) -> Self fails Misfit uses nothing {

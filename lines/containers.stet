@@ -3,14 +3,11 @@
 part of tolerance
 
 Optional<T: Settings> is Settings {
-  fn contents(edit seen: Set<Text>) -> Contents? { T.contents(edit seen) }
-  fn leads_to_map_or_set(edit seen: Set<Text>) -> Bool { T.leads_to_map_or_set(edit seen) }
+  fn outline(edit seen: Set<Text>) -> Outline { :optional(T.outline(edit seen)) }
   fn find_leeway(edit seen: Set<Text>) -> Leeway? { T.find_leeway(edit seen) }
-  fn check_list(field: Field, edit seen: Set<Text>) { T.check_list(field, edit seen) }
-  fn is_optional() -> Bool { true }
 
   fn from_default(default: Default?) -> Self {
-    if T.is_optional() { fail Misfit.not_single }
+    if outline_of<T>() is :optional(_) { fail Misfit.not_single }
     some(T.from_default(default))
   }
 
@@ -36,34 +33,29 @@ fn present(take held: Value) -> Value {
 }
 
 List<T: Settings> is Settings {
-  fn contents(edit seen: Set<Text>) -> Contents? { T.contents(edit seen) }
+  fn outline(edit seen: Set<Text>) -> Outline { :list(T.outline(edit seen)) }
   fn find_leeway(edit seen: Set<Text>) -> Leeway? { T.find_leeway(edit seen) }
-  fn check_list(field: Field, edit _seen: Set<Text>) { check_items<T>(field) }
   fn to_value(self, tolerance: Tolerance) -> Value { list_value(self, tolerance) }
   fn exact_parts(self) -> Value { exact_items(self) }
 }
 
 Slice<T: Settings> is Settings {
-  fn contents(edit seen: Set<Text>) -> Contents? { T.contents(edit seen) }
+  fn outline(edit seen: Set<Text>) -> Outline { :list(T.outline(edit seen)) }
   fn find_leeway(edit seen: Set<Text>) -> Leeway? { T.find_leeway(edit seen) }
-  fn check_list(field: Field, edit _seen: Set<Text>) { check_items<T>(field) }
   fn to_value(self, tolerance: Tolerance) -> Value { list_value(self, tolerance) }
   fn exact_parts(self) -> Value { exact_items(self) }
 }
 
 Array<T: Settings, n> is Settings {
-  fn contents(edit seen: Set<Text>) -> Contents? { T.contents(edit seen) }
+  fn outline(edit seen: Set<Text>) -> Outline { :list(T.outline(edit seen)) }
   fn find_leeway(edit seen: Set<Text>) -> Leeway? { T.find_leeway(edit seen) }
-  fn check_list(field: Field, edit _seen: Set<Text>) { check_items<T>(field) }
   fn to_value(self, tolerance: Tolerance) -> Value { list_value(self, tolerance) }
   fn exact_parts(self) -> Value { exact_items(self) }
 }
 
 Map<K: Settings + Key, V: Settings> is Settings {
-  fn contents(edit seen: Set<Text>) -> Contents? { V.contents(edit seen) }
-  fn leads_to_map_or_set(edit _seen: Set<Text>) -> Bool { true }
+  fn outline(edit seen: Set<Text>) -> Outline { :map(V.outline(edit seen)) }
   fn find_leeway(edit _seen: Set<Text>) -> Leeway? { :map }
-  fn check_list(field: Field, edit seen: Set<Text>) { V.check_list(field, edit seen) }
   fn to_value(self, tolerance: Tolerance) -> Value {
     _ = is_key_checked<K>
     var parts = Map<Step, Part>(), counts = Map<Text, Int>()
@@ -77,7 +69,7 @@ Map<K: Settings + Key, V: Settings> is Settings {
 
 // A member goes by the parts of it that have to be exact, so that the rest may stray.
 Set<T: Settings + Key> is Settings {
-  fn leads_to_map_or_set(edit _seen: Set<Text>) -> Bool { true }
+  fn outline(edit _seen: Set<Text>) -> Outline { :set }
   fn find_leeway(edit _seen: Set<Text>) -> Leeway? { :set }
   fn to_value(self, _tolerance: Tolerance) -> Value {
     var parts = Map<Step, Part>(), counts = Map<Text, Int>()

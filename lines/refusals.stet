@@ -11,11 +11,6 @@ const is_key_checked<K: Settings>: Bool = check_key<K>()
 
 fn Field.refuse(self, problem: Str) { fail Refused { message: "`{@name}` {problem}.", at: @at } }
 
-fn Field.refuse_no_list(self) {
-  way = if @declared is :named_by(_) { "by name" } else { "in any order" }
-  @refuse("is matched {way}, but it reaches no list")
-}
-
 fn check_fields<R: record of Settings>() -> Bool {
   fields = fields_of<R>()
   for part<F> in R { check_fit<F>(fields[part.index]) }
@@ -37,13 +32,14 @@ fn check_cases<V: variant of Settings>() -> Bool {
 }
 
 fn check_fit<T: Settings>(field: Field) {
+  if field.declared is :exact { return }
   if field.declared is :defaulted(declared) { check_default<T>(field, declared) }
-  check_tolerance<T>(Field { ..field, declared: field.declared.without_default() })
+  check_tolerance(Field { ..field, declared: field.declared.without_default() }, outline_of<T>())
 }
 
 fn check_default<T: Settings>(field: Field, declared: Defaulted) {
   if declared.tolerance is :defaulted(_) { field.refuse("has two defaults") }
-  if not T.is_optional() { field.refuse("has a default, but it isn't optional") }
+  if outline_of<T>() is not :optional(_) { field.refuse("has a default, but it isn't optional") }
 
   default = declared.as_value() else Value.missing
   _ = T.from_default(declared.default) catch misfit {
@@ -56,17 +52,39 @@ fn check_default<T: Settings>(field: Field, declared: Defaulted) {
   }
 }
 
-fn check_tolerance<T: Settings>(field: Field) {
-  var seen = Set<Text>()
-  if not field.declared.is_by_position() { T.check_list(field, edit seen) }
+fn check_tolerance(field: Field, outline: Outline) {
+  if not field.declared.is_by_position() { check_list(field, outline) }
 
   tolerance = field.declared.for_values()
-  if tolerance is :within(_) and contents_of<T>() != :numbers {
+  if tolerance is :within(_) and outline.contents() != :numbers {
     field.refuse("has a margin, which is only for numbers")
   }
 
-  if tolerance is :spellings(_) and contents_of<T>() != :text {
+  if tolerance is :spellings(_) and outline.contents() != :text {
     field.refuse("has spellings, which are only for text")
+  }
+}
+
+fn check_list(field: Field, outline: Outline) {
+  way = if field.declared is :named_by(_) { "by name" } else { "in any order" }
+  items = outline.list_items() else return field.refuse("is matched {way}, but it reaches no list")
+  if field.declared is :named_by(names) { check_names(field, names, items) }
+}
+
+fn check_names(list: Field, names: [Text], items: Outline) {
+  if names.is_empty() { list.refuse("is matched by name, but no field is given") }
+  :record(find_flaw) = items else return list.refuse(
+    "is matched by name, but its items aren't records that are compared field by field"
+  )
+
+  for name in names {
+    problem: Text = match find_flaw(name) else continue {
+      :unknown => "isn't a field of its items"
+      :skipped => "is skipped"
+      :has(leeway) => "has {leeway}"
+    }
+
+    list.refuse("is named by `{name}`, which {problem}")
   }
 }
 
@@ -86,36 +104,6 @@ fn check_key<K: Settings>() -> Bool {
 }
 
 const matched_list = "a list that's matched by name or in any order"
-
-const not_records =
-  "is matched by name, but its items aren't records that are compared field by field"
-
-fn check_items<T: Settings>(list: Field) {
-  :named_by(names) = list.declared else return
-  if names.is_empty() { list.refuse("is matched by name, but no field is given") }
-  T.check_names(list, names)
-}
-
-fn check_name_fields<R: record of Settings>(list: Field, names: [Text]) {
-  if R.facts.is_tuple { list.refuse(not_records) }
-  for name in names {
-    if name_problem<R>(name) is some(problem) {
-      list.refuse("is named by `{name}`, which {problem}")
-    }
-  }
-}
-
-fn name_problem<R: record of Settings>(name: Str) -> Text? {
-  fields = fields_of<R>()
-  for part<F> in R {
-    if part.name == name {
-      var seen = Set<Text>()
-      return "has {try leeway_in<F>(fields[part.index], edit seen)}"
-    }
-  }
-
-  if R.facts.skipped.has(name) { "is skipped" } else { "isn't a field of its items" }
-}
 
 Leeway is Shown {
   fn text(self) -> Text {

@@ -3,46 +3,32 @@
 part of tolerance
 
 every Decimal is Settings {
-  fn contents(edit _seen: Set<Text>) -> Contents? { :numbers }
+  fn outline(edit _seen: Set<Text>) -> Outline { :numbers }
   fn to_value(self, _tolerance: Tolerance) -> Value { :decimal(@units, Self.places) }
 }
 
 // A refined or distinct type, a Box or a Frozen is compared as what's inside it.
 every Wrapper + wrapper of Settings is Settings {
-  fn contents(edit seen: Set<Text>) -> Contents? { wrapped_contents<Self>(edit seen) }
-  fn leads_to_map_or_set(edit seen: Set<Text>) -> Bool { wraps_map_or_set<Self>(edit seen) }
+  fn outline(edit seen: Set<Text>) -> Outline { wrapper_outline<Self>(edit seen) }
   fn find_leeway(edit seen: Set<Text>) -> Leeway? { leeway_in_wrapper<Self>(edit seen) }
-
-  fn check_list(field: Field, edit seen: Set<Text>) {
-    if not seen.add(Self.facts.full_name) { field.refuse_no_list() }
-    for _part<F> in Self { F.check_list(field, edit seen) }
-  }
-
-  fn check_names(list: Field, names: [Text]) {
-    for _part<F> in Self { F.check_names(list, names) }
-  }
-
-  fn is_optional() -> Bool {
-    for _part<F> in Self { return F.is_optional() }
-    panic("a wrapper has one part")
-  }
-
   fn from_default(default: Default?) -> Self { Self.around_default(default) }
 
   fn to_value(self, tolerance: Tolerance) -> Value {
     for part in Self { return self[part].to_value(tolerance) }
-    panic("a wrapper has one part")
+    panic(one_part)
   }
 
   fn exact_parts(self) -> Value {
     for part in Self { return self[part].exact_parts() }
-    panic("a wrapper has one part")
+    panic(one_part)
   }
 }
 
+const one_part = "a wrapper has one part"
+
 // An address or a date is one setting, so it's compared as its text, and not as the numbers in it.
 every FromText is Settings {
-  fn contents(edit _seen: Set<Text>) -> Contents? { :text }
+  fn outline(edit _seen: Set<Text>) -> Outline { :text }
   fn to_value(self, _tolerance: Tolerance) -> Value { :text("{self}") }
 
   fn from_default(default: Default?) -> Self {
@@ -53,9 +39,8 @@ every FromText is Settings {
 }
 
 every record of Settings is Settings {
-  fn contents(edit seen: Set<Text>) -> Contents? { record_contents<Self>(edit seen) }
+  fn outline(edit seen: Set<Text>) -> Outline { record_outline<Self>(edit seen) }
   fn find_leeway(edit seen: Set<Text>) -> Leeway? { leeway_in_fields<Self>(edit seen) }
-  fn check_names(list: Field, names: [Text]) { check_name_fields<Self>(list, names) }
   fn to_value(self, tolerance: Tolerance) -> Value { record_value(self, tolerance) }
   fn exact_parts(self) -> Value {
     var parts = Map<Step, Part>()

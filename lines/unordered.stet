@@ -51,4 +51,4 @@ fn exact_items<T: Settings>(items: [T]) -> Value {
   :group(:list, parts)
 }
 
-const is_map_or_set<T: Settings>: Bool = find_map_or_set<T>()
+const is_map_or_set<T: Settings>: Bool = outline_of<T>().is_map_or_set()

@@ -160,3 +160,11 @@ refuses_field ':within(2)' 'Tree' 'Tree([])' 'type Tree = distinct List<Tree>'
 refuses_field ':within(2)' 'Tree' 'Tree([])' 'type Tree = distinct List<(Int, Tree, Text)>'
 refuses_field ':spellings(["1"])' 'Tree' 'Tree([])' 'type Tree = distinct List<(Tree, Int)>'
 refuses_list ':any_order' 'Tree' "$no_list" 'type Tree = distinct Map<Text, Tree>'
+
+# No value has this type, but its outline still has to end.
+endless='type Endless = distinct Box<Endless>'
+refuses_list ':named_by(["a"])' 'List<Endless>' "its items aren't records" "$endless"
+refuses "$endless
+data Item { x: Endless }
+Item is Settings { x as tolerance.defaults_to(1) }
+data Unit { items: List<Item> }" 'items: []' "it isn't optional"
