@@ -47,7 +47,7 @@ pub fn defaults_to(value: any Settings, take tolerance: Tolerance = :exact) -> T
 
 // A type that can be compared. Its line declares its fields' tolerances, as in
 // `Radio is Settings { power as :within(2) }`, and a field that it doesn't name has to be exact.
-pub trait Settings: Wrapped reads {
+pub trait Settings: MadeFromDefault reads {
   note Tolerance
 
   // What kind of type this is. `seen` names those that were searched already, since a type may hold

@@ -8,7 +8,7 @@ every Decimal is Settings {
 }
 
 // A refined or distinct type, a Box or a Frozen is compared as what's inside it.
-every Wrapper + wrapper of Settings is Settings {
+every WrapsDefault + wrapper of Settings is Settings {
   fn outline(edit seen: Set<Text>) -> Outline { wrapper_outline<Self>(edit seen) }
   fn find_leeway(edit seen: Set<Text>) -> Leeway? { leeway_in_wrapper<Self>(edit seen) }
   fn from_default(default: Default?) -> Self { Self.around_default(default) }
